@@ -93,7 +93,7 @@ pub fn Hall.after_move(self, move: Move) -> Hall {
       == @wearers(garment) + @bag.count(it => it == garment)
   }
 
-  var hall = self
+  var hall = copy self
   match move {
     :sit(seat) => hall.your_seat = seat
     :trade(seat, garment) => {
