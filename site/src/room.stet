@@ -1,0 +1,19 @@
+// A puzzle, and how a win in it is scored.
+import ./game { Game }
+import ./hall { Hall }
+
+// The monarch is always this many moves behind a perfect game.
+pub const spare_moves = 3
+
+pub const most_crowns = 3
+
+// `par` is the fewest moves that can win the room.
+pub data Room { name: Text, story: Text, tip: Text, par: u8, hall: Hall }
+
+pub fn Room.deadline(self) -> Size { Int(@par) + spare_moves }
+
+pub fn Room.new_game(self) -> Game { Game(@hall, @deadline()) }
+
+pub fn Room.crowns_for(self, moves: Int) -> Int {
+  if moves <= @par { most_crowns } else if moves == Int(@par) + 1 { 2 } else { 1 }
+}
