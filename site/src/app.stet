@@ -1,8 +1,24 @@
 import ./floor { Floor }
-import ./palace { rooms }
+import ./session
+import ./tray { Tray }
 
 view Page() {
-  <main class="light" style.display="grid" style.height="100dvh">
-    <Floor hall={rooms[0].hall}/>
-  </main>
+  <div class="palace light">
+    <header><h1>"Pajamas " <i>"at the"</i> " Coronation"</h1></header>
+    <main>
+      <Introduction/>
+      <div class="stage">
+        <Floor/>
+        <Tray/>
+      </div>
+    </main>
+  </div>
+}
+
+view Introduction() {
+  <div class="introduction">
+    <h2>{session.room.name}</h2>
+    <p class="story">{session.room.story}</p>
+    <p class="tip">{session.room.tip}</p>
+  </div>
 }

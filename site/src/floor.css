@@ -24,7 +24,15 @@ svg {
 
 .sightline.idle { stroke-dasharray: 1 6 }
 
-.rug { fill: #6b3f2a22 }
+.seat { outline: none; -webkit-tap-highlight-color: transparent }
+.seat.open { cursor: pointer }
+.target { fill: transparent; stroke-width: 2.5 }
+.seat:focus-visible .target { stroke: var(--ink) }
+.rug { fill: #6b3f2a22; stroke-width: 3 }
+
+/* These are the neighbors who would take what you're holding. */
+.guest.open .target { fill: #62a8ee2e }
+.guest.open .rug { fill: #cfe6fd; stroke: #2f7fd1 }
 
 .name {
   font: italic 15px var(--font-heading);
@@ -39,3 +47,8 @@ svg {
 .you { pointer-events: none }
 .you .tag { fill: var(--ink) }
 .you .name { font: 700 14px var(--font-sans); fill: white }
+
+@media (max-width: 54rem) {
+  svg { position: static; display: block; width: 100%; height: auto; max-height: min(30rem, 85dvh); padding: 0.5rem 0.25rem }
+  .name { font-size: 19px }
+}

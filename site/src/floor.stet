@@ -4,9 +4,11 @@ import ./figure { Figure }
 import ./garments { Attire, pajamas }
 import ./geometry { extent, feet_at, sightline }
 import ./hall { Hall }
+import ./session
 import ./wording { seat_label }
 
-pub view Floor(hall: Hall) {
+pub view Floor() {
+  hall = session.game.hall
   corner = extent(hall)
 
   <div class="floor">
@@ -57,9 +59,16 @@ view SeatView(hall: Hall, seat: Int) {
     data-mark="{mark}"
     transform="translate({feet.x} {feet.y})"
     style.--glance-delay="{seat * -1300}ms"
-    role="img"
+    class.guest={hall.guest(seat) is not none}
+    class.open={session.move_at(seat) is not none}
+    role="button"
+    tabindex="0"
     aria-label={seat_label(hall, seat)}
+    on.click={session.choose_seat(seat)}
+    on.keydown.enter={session.choose_seat(seat)}
+    on.keydown.space.prevent={session.choose_seat(seat)}
   >
+    <rect class="target" x="-58" y="-134" width="116" height="164" rx="22"/>
     <ellipse class="rug" cy="-2" rx="44" ry="13"/>
     if hall.guest(seat) is some(guest) {
       <GuestView mark={mark} attire={guest.attire}/>

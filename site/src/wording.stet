@@ -2,6 +2,7 @@
 import ./cast { courtier }
 import ./garments { Attire, Garment, Slot, Style }
 import ./hall { Hall }
+import ./turn { Imitation, Turn }
 
 table name_of(slot: Slot, style: Style) -> Str {
   :hat    | :bedtime  => "nightcap"
@@ -44,4 +45,43 @@ pub fn seat_label(hall: Hall, seat: Int) -> Text {
 
 fn attire_name(attire: Attire) -> Text {
   listing(Slot.all.map(slot => garment_name(attire.garment(slot))))
+}
+
+pub fn capitalized(text: Str) -> Text { "{text[..1].upper_ascii()}{text[1..]}" }
+
+// What you did, and what the court made of it.
+pub fn report(turn: Turn) -> Text {
+  deed = match turn.move {
+    :sit(seat) => "You move to {occupant(turn.before, seat)}."
+    :trade(seat, garment) => {
+      attire = turn.before.attire_at(seat) else panic("a trade needs a guest")
+      taken = garment_name(attire.garment(garment.slot))
+      "You give {occupant(turn.before, seat)} your {garment_name(garment)}, and bag the {taken}."
+    }
+  }
+
+  "{deed} {reaction(turn.imitations)}"
+}
+
+fn reaction(imitations: [Imitation]) -> Text {
+  if imitations.is_empty() { return "Nobody copies anything." }
+  copied = Set.of(imitations.map(it => it.garment))
+  var parts = List<Text>()
+  for garment in copied {
+    count = imitations.count(it => it.garment == garment)
+    guests = if parts.is_empty() { count.with_noun("guest", "guests") } else { "{count}" }
+    verb = if count == 1 { "copies" } else { "copy" }
+    parts.push("{guests} {verb} the {garment_name(garment)}")
+  }
+
+  "{listing(parts)}."
+}
+
+// Why choosing this seat isn't a move.
+pub fn refusal(hall: Hall, seat: Int, held: Garment?) -> Text {
+  if seat == hall.your_seat { return "That's you. You're keeping your own pajamas on." }
+  who = capitalized(occupant(hall, seat))
+  if not hall.is_beside_you(seat) { return "{who} is too far away to trade with from this seat." }
+  garment = held else return "{who} will trade. Pick something from your bag first."
+  "{who} is already wearing the {garment_name(garment)}."
 }

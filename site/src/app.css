@@ -1,0 +1,61 @@
+.palace {
+  display: grid;
+  grid-template: auto minmax(0, 1fr) / minmax(0, 1fr);
+  height: 100dvh;
+  min-height: 40rem;
+  max-width: 100rem;
+  margin: auto;
+  padding: 0 1rem 1rem;
+  color: var(--ink);
+}
+
+header {
+  display: flex;
+  align-items: center;
+  justify-content: space-between;
+  gap: 0.5rem;
+  min-height: 3.5rem;
+}
+
+h1 { margin: 0; color: var(--gold); font-size: 1.6rem; font-weight: 600; line-height: 1.1 }
+h1 i { color: #cfc0ee; font-size: 0.75em; font-weight: 400 }
+
+main {
+  display: grid;
+  grid-template:
+    "stage introduction" auto
+    "stage notes" minmax(0, 1fr) / minmax(0, 1fr) 20rem;
+  border-radius: 1rem;
+  background: var(--parchment);
+  overflow: clip;
+}
+
+.stage {
+  grid-area: stage;
+  display: grid;
+  grid-template: minmax(0, 1fr) auto / minmax(0, 1fr);
+  border-right: 1px solid #dcc9a4;
+}
+
+.introduction { grid-area: introduction; display: grid; gap: 0.5rem; padding: 1rem 1.1rem 0 }
+.introduction > * { margin: 0 }
+h2 { font-size: 1.5rem; line-height: 1.1 }
+.story { font: italic 1rem / 1.3 var(--font-heading); color: #5f4c66 }
+
+.tip {
+  padding: 0.5rem 0.7rem;
+  border-radius: 0.5rem;
+  background: #f8e9bd;
+  font-size: 0.875rem;
+  line-height: 1.35;
+}
+
+@media (max-width: 54rem) {
+  .palace { height: auto; min-height: 0; padding: 0 }
+  header { padding: 0 0.5rem 0 0.9rem }
+  h1 { font-size: 1.15rem }
+  main { grid-template: "introduction" "stage" "notes" / minmax(0, 1fr); border-radius: 0 }
+  .stage { border: none }
+  .introduction { gap: 0.35rem; padding: 0.75rem 0.9rem }
+  h2 { font-size: 1.25rem }
+}

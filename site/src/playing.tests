@@ -1,0 +1,26 @@
+// Steps that the page tests share.
+import test_tabs { BrowserTab, css }
+import ./garments { Slot }
+
+pub fn choose(tab: BrowserTab, mark: Str) { tab.click(css("[data-mark='{mark}']")) }
+
+pub fn give(tab: BrowserTab, garment: Str, mark: Str) {
+  tab.click(css(".pocket:nth-of-type({(bag(tab).find(garment) else panic("no {garment}")) + 1})"))
+  choose(tab, mark)
+}
+
+pub fn bag(tab: BrowserTab) -> List<Text> { tab.texts(css(".pocket")) }
+
+pub fn status(tab: BrowserTab) -> Text { tab.texts(css(".remarks")).join("") }
+
+// The marks of the seats that match a selector, in the order of the alphabet.
+pub fn marks(tab: BrowserTab, selector: Str) -> Text {
+  "123ABCDEFGHIJKL".bytes
+    .filter(mark => tab.count(css("[data-mark='{Char(mark)}']{selector}")) > 0)
+    .utf8_lossy()
+}
+
+// The marks of the guests who are drawn in your garment.
+pub fn converts(tab: BrowserTab, slot: Slot) -> Text {
+  marks(tab, " .worn[data-slot={slot.name}][data-style=bedtime]")
+}

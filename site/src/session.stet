@@ -1,0 +1,66 @@
+// The game that's being played, and what the player is in the middle of doing.
+import ./game { Game }
+import ./garments { Garment }
+import ./hall { Move }
+import ./palace { rooms }
+import ./turn { Turn, turn_of }
+import ./wording { garment_name, refusal, report }
+
+pub var room_index = 0
+pub live room = rooms[@room_index]
+pub var game: Game = rooms[0].new_game()
+pub live is_playing = @game.outcome() == :playing
+pub var last_turn: Turn? = none
+
+// The place in the bag of the garment that you've picked to trade.
+pub var pocket: Int? = none
+pub live held: Garment? = if @pocket is some(pocket) { @game.hall.bag.get(pocket) } else { none }
+
+// An answer to the last thing that you tried, if that wasn't a move.
+var remark: Text? = none
+
+pub live status: Text = if @remark is some(remark) {
+  remark
+} else if @held is some(held) {
+  "Now choose a neighbor to take the {garment_name(held)}."
+} else if @last_turn is some(turn) {
+  report(turn)
+} else {
+  "Pick something from your bag to trade, or an empty chair to move to."
+}
+
+// Picking a garment again puts it back.
+pub fn pick(chosen: Int) {
+  if not @is_playing { return }
+  @pocket = if @pocket == some(chosen) { none } else { chosen }
+  @remark = none
+}
+
+// The move that choosing this seat would make.
+pub fn move_at(seat: Int) -> Move? {
+  move: Move = if @game.hall.is_free(seat) { :sit(seat) } else { :trade(seat, try @held) }
+  if @game.allows(move) { move } else { none }
+}
+
+pub fn choose_seat(seat: Int) {
+  if move_at(seat) is some(move) {
+    play(move)
+  } else if @is_playing {
+    @remark = refusal(@game.hall, seat, @held)
+  }
+}
+
+fn play(move: Move) {
+  turn = turn_of(@game.hall, move)
+  if not @game.play(move) { return }
+  forget_turn()
+  @last_turn = turn
+}
+
+pub fn restart() {
+  @game = @room.new_game()
+  forget_turn()
+}
+
+// Drops everything that was about the hall as it used to be.
+fn forget_turn() { (@last_turn, @pocket, @remark) = (none, none, none) }

@@ -1,0 +1,69 @@
+.tray {
+  display: flex;
+  align-items: center;
+  gap: 0.75rem 1.1rem;
+  min-height: 7.25rem;
+  padding: 0.75rem 1rem;
+  background: var(--parchment);
+  border-top: 1px solid #dcc9a4;
+}
+
+.bag {
+  position: relative;
+  display: flex;
+  flex: none;
+  justify-content: center;
+  gap: 0.35rem;
+  min-width: 7.5rem;
+  padding: 0.5rem;
+  border-radius: 0.9rem;
+  background: #7a4630;
+  outline: 1.5px dashed #dba878;
+  outline-offset: -0.25rem;
+}
+
+.handle {
+  position: absolute;
+  bottom: 100%;
+  left: 50%;
+  translate: -50% 1px;
+  padding: 0.1rem 0.9rem 0;
+  border-radius: 0.7rem 0.7rem 0 0;
+  background: #7a4630;
+  color: #fbe9cf;
+  font: italic 0.85rem var(--font-heading);
+  white-space: nowrap;
+}
+
+.pocket {
+  --icon-size: 3.3rem;
+  display: grid;
+  justify-items: center;
+  align-content: start;
+  width: 4.4rem;
+  height: 4.7rem;
+  padding: 0.15rem 0;
+  border-radius: 0.55rem;
+  background: #fbf1dc;
+  font-size: 0.72rem;
+  line-height: 1;
+  text-align: center;
+  white-space: normal;
+  transition: translate 0.15s, background 0.15s;
+}
+
+.pocket:enabled:hover { translate: 0 -2px; background: white }
+
+.pocket[aria-pressed="true"]:enabled {
+  translate: 0 -5px;
+  background: #dcedff;
+  box-shadow: 0 0 0 3px var(--bedtime);
+}
+
+.remarks { flex: 1; margin: 0; font-size: 0.95rem; line-height: 1.35 }
+.controls { display: flex; gap: 0.4rem }
+
+@media (max-width: 70rem) {
+  .tray { flex-wrap: wrap; justify-content: center }
+  .remarks { flex-basis: 100%; order: 1; min-height: 2.7em; text-align: center }
+}
