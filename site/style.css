@@ -12,7 +12,8 @@
   --bedtime: #62a8ee;
 }
 
-body { background: var(--night) }
+:root, body { background: var(--night) }
+h1, h2, h3 { font-family: var(--font-heading); letter-spacing: 0 }
 
 @media (prefers-reduced-motion: reduce) {
   *, ::before, ::after { animation: none !important; transition: none !important }

@@ -6,6 +6,7 @@
   max-width: 100rem;
   margin: auto;
   padding: 0 1rem 1rem;
+  background: var(--night);
   color: var(--ink);
 }
 
@@ -33,7 +34,7 @@ main {
 .stage {
   grid-area: stage;
   display: grid;
-  grid-template: minmax(0, 1fr) auto / minmax(0, 1fr);
+  grid-template: auto minmax(0, 1fr) auto / minmax(0, 1fr);
   border-right: 1px solid #dcc9a4;
 }
 
@@ -49,6 +50,17 @@ h2 { font-size: 1.5rem; line-height: 1.1 }
   font-size: 0.875rem;
   line-height: 1.35;
 }
+
+aside {
+  grid-area: notes;
+  display: grid;
+  align-content: start;
+  gap: 0.9rem;
+  padding: 0.9rem 1.1rem;
+  overflow-y: auto;
+}
+
+aside :global(h3) { margin: 0; font-size: 1.05rem }
 
 @media (max-width: 54rem) {
   .palace { height: auto; min-height: 0; padding: 0 }

@@ -1,5 +1,7 @@
 import ./floor { Floor }
+import ./procession { Procession }
 import ./session
+import ./tallies { Tallies }
 import ./tray { Tray }
 
 view Page() {
@@ -8,9 +10,11 @@ view Page() {
     <main>
       <Introduction/>
       <div class="stage">
+        <Procession/>
         <Floor/>
         <Tray/>
       </div>
+      <aside><Tallies hall={session.game.hall}/></aside>
     </main>
   </div>
 }

@@ -59,13 +59,18 @@ pub fn Hall.wearers(self, garment: Garment) -> Int {
   @seats.count(seat => seat.guest is some(guest) and guest.attire.garment(garment.slot) == garment)
 }
 
-// You look perfectly ordinary when no guest is dressed differently from you.
+// How many guests are dressed differently from you.
+pub fn Hall.holdouts(self) -> Int {
+  @seats.count(seat => seat.guest is some(guest) and guest.attire != pajamas)
+}
+
+// You look perfectly ordinary when every guest wears all three of your garments.
 pub fn Hall.is_ordinary(self) -> Bool {
   claim result == every seat in @seats {
     if seat.guest is some(guest) { guest.attire == pajamas }
   }
 
-  not @seats.any(seat => seat.guest is some(guest) and guest.attire != pajamas)
+  @holdouts() == 0
 }
 
 // Trading a garment for its twin isn't a move, or it would be a way to pass.

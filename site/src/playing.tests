@@ -24,3 +24,18 @@ pub fn marks(tab: BrowserTab, selector: Str) -> Text {
 pub fn converts(tab: BrowserTab, slot: Slot) -> Text {
   marks(tab, " .worn[data-slot={slot.name}][data-style=bedtime]")
 }
+
+pub fn countdown(tab: BrowserTab) -> List<Text> { tab.texts(css(".countdown > *")) }
+
+// Wins the first room in par.
+pub fn dress_the_duke(tab: BrowserTab) {
+  for garment in ["Nightcap", "Pajamas", "Slippers"] { give(tab, garment, "D") }
+  choose(tab, "2")
+}
+
+// Wastes moves in the first room, by going to the other chair and back.
+pub fn fidget(tab: BrowserTab, moves: Int) {
+  for move in 0..moves {
+    choose(tab, if move % 2 == 0 { "2" } else { "1" })
+  }
+}

@@ -52,9 +52,9 @@
   transition: translate 0.15s, background 0.15s;
 }
 
-.pocket:enabled:hover { translate: 0 -2px; background: white }
+.pocket:hover { translate: 0 -2px; background: white }
 
-.pocket[aria-pressed="true"]:enabled {
+.pocket[aria-pressed="true"] {
   translate: 0 -5px;
   background: #dcedff;
   box-shadow: 0 0 0 3px var(--bedtime);

@@ -1,20 +1,27 @@
 // The bar under the hall, with your bag and the controls.
 import icons { Icon }
 import ./session
+import ./verdict { Verdict }
 import ./wardrobe { GarmentIcon }
 import ./wording { capitalized, garment_name }
 
 pub view Tray() {
-  <div class="tray">
-    <Bag/>
-    <p class="remarks" role="status">{session.status}</p>
-    <div class="controls">
-      <button disabled={session.game.moves.is_empty()} on.click={session.restart()}>
-        <Icon name={icons.rotate_ccw}/>
-        "Restart"
-      </button>
+  if session.is_playing {
+    <div class="tray">
+      <Bag/>
+      <p class="remarks" role="status">{session.status}</p>
+      <div class="controls"><RestartButton/></div>
     </div>
-  </div>
+  } else {
+    <Verdict><RestartButton/></Verdict>
+  }
+}
+
+view RestartButton() {
+  <button disabled={session.game.moves.is_empty()} on.click={session.restart()}>
+    <Icon name={icons.rotate_ccw}/>
+    "Restart"
+  </button>
 }
 
 view Bag() {
@@ -24,7 +31,6 @@ view Bag() {
       <button
         class="plain pocket"
         aria-pressed={session.pocket == some(pocket)}
-        disabled={not session.is_playing}
         on.click={session.pick(pocket)}
       >
         <GarmentIcon garment={garment}/>

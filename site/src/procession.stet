@@ -1,0 +1,31 @@
+// The wall of the hall. The monarch passes one window with each move, on the way to the door.
+import ./monarch { Monarch }
+import ./session
+
+pub view Procession() {
+  (made, left) = (session.game.moves.size, session.game.moves_left())
+  deadline = session.game.deadline
+
+  // There's no need to dawdle once you're ready.
+  reached = if session.is_playing { made } else { deadline }
+
+  <div class="wall" style.--hue={(265 + session.room_index * 47) % 360}>
+    <div class="arcade" style.--bays={deadline + 1} style.--reached={reached} aria-hidden="true">
+      for bay in 0..deadline {
+        <div class="window" class.passed={bay < made} class.par={bay == session.room.par}></div>
+      }
+      <div class="door" class.open={not session.is_playing}></div>
+      <div class="walker"><Monarch/></div>
+    </div>
+    <p class="countdown" class.urgent={session.is_playing and left == 1}>
+      <strong>
+        if session.is_playing {
+          "The monarch arrives in {left.with_noun("move", "moves")}"
+        } else {
+          "The monarch has arrived"
+        }
+      </strong>
+      <span>"{made} made, par {session.room.par}"</span>
+    </p>
+  </div>
+}

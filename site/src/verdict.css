@@ -1,0 +1,23 @@
+.verdict {
+  display: flex;
+  align-items: center;
+  gap: 0.5rem 1.1rem;
+  min-height: 7.25rem;
+  padding: 0.4rem 1.1rem;
+  border-top: 1px solid #dcc9a4;
+  background: #fbe3e0;
+}
+
+.verdict.won { background: #e0effe }
+.portrait { flex: none; height: 6.3rem }
+.words { flex: 1 1 13rem; display: grid; gap: 0.15rem }
+.words > * { margin: 0 }
+h3 { font-size: 1.45rem; line-height: 1.15 }
+.quote { font: italic 1.05rem / 1.25 var(--font-heading) }
+.result { font-size: 0.875rem }
+.choices { display: flex; gap: 0.4rem }
+
+@media (max-width: 70rem) {
+  .verdict { flex-wrap: wrap; justify-content: center; padding-block: 0.75rem }
+  .choices { flex-basis: 100%; justify-content: center }
+}

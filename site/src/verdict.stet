@@ -1,0 +1,35 @@
+// What the monarch makes of you.
+import ./monarch { Crowns, Monarch }
+import ./session
+
+pub view Verdict(children: view()) {
+  has_won = session.game.outcome() == :won
+  moves = session.game.moves.size
+  crowns = session.room.crowns_for(moves)
+
+  <div class="verdict" class.won={has_won}>
+    <div class="portrait">
+      <Monarch is_converted={has_won} mood={if has_won { :content } else { :mortified }}/>
+    </div>
+    <div class="words" role="alert">
+      if has_won {
+        <h3>"Perfectly ordinary " <Crowns count={crowns}/></h3>
+        <p class="quote">{praise(crowns)}</p>
+        <p class="result">"You took {moves} moves, and par is {session.room.par}."</p>
+      } else {
+        <h3>"You have been noticed"</h3>
+        <p class="quote">"“Is that person in their night things? At our coronation?”"</p>
+        <p class="result">
+          "{session.game.hall.holdouts().with_noun("guest is", "guests are")} still not dressed like you."
+        </p>
+      }
+    </div>
+    <div class="choices">children()</div>
+  </div>
+}
+
+table praise(crowns: Int) -> Str {
+  3    => "“Good heavens, we are overdressed. Fetch our slippers.”"
+  2    => "“Nobody told us it was to be pajamas. One moment.”"
+  else => "“We could have sworn we saw a tailcoat. No matter.”"
+}

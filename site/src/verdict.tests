@@ -1,0 +1,48 @@
+import test_tabs { css, open_tab }
+import ./playing { choose, countdown, dress_the_duke, fidget, give }
+
+with test_tabs
+
+test "the monarch comes one window nearer with each move, and not with a slip" {
+  tab = open_tab("/")
+  expect countdown(tab) == ["The monarch arrives in 7 moves", "0 made, par 4"]
+  expect tab.count(css(".window")) == 7
+  fidget(tab, 6)
+  choose(tab, "D")
+  expect countdown(tab) == ["The monarch arrives in 1 move", "6 made, par 4"]
+  expect tab.count(css(".window.passed")) == 6
+}
+
+test "the tallies count the guests in each of your garments, and not you" {
+  tab = open_tab("/")
+  give(tab, "Nightcap", "D")
+  give(tab, "Slippers", "D")
+  expect tab.texts(css(".tally .count")) == ["5 of 5", "0 of 5", "3 of 5"]
+  expect tab.count(css(".pips .filled")) == 8
+}
+
+test "a win in par earns three crowns" {
+  tab = open_tab("/")
+  dress_the_duke(tab)
+  expect tab.texts(css(".result")) == ["You took 4 moves, and par is 4."]
+  expect tab.attribute(css(".verdict .crowns"), "aria-label") == "3 of 3 crowns"
+}
+
+test "a slow win earns one" {
+  tab = open_tab("/")
+  fidget(tab, 2)
+  dress_the_duke(tab)
+  expect tab.texts(css(".result")) == ["You took 6 moves, and par is 4."]
+  expect tab.count(css(".verdict .crowns .missed")) == 2
+}
+
+test "when the moves run out you lose, and can only start again" {
+  tab = open_tab("/")
+  fidget(tab, 4)
+  for garment in ["Nightcap", "Pajamas", "Slippers"] { give(tab, garment, "D") }
+  expect tab.texts(css(".result")) == ["2 guests are still not dressed like you."]
+  choose(tab, "2")
+  expect countdown(tab) == ["The monarch has arrived", "7 made, par 4"]
+  tab.click("Restart")
+  expect countdown(tab) == ["The monarch arrives in 7 moves", "0 made, par 4"]
+}
