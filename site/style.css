@@ -10,6 +10,8 @@
   --gold: #f3cd62;
   --parchment: #fdf8ec;
   --bedtime: #62a8ee;
+  --watching: #c2410c;
+  --audience: #6d35c9;
 }
 
 :root, body { background: var(--night) }

@@ -1,4 +1,5 @@
 import ./floor { Floor }
+import ./inspector { Inspector }
 import ./procession { Procession }
 import ./session
 import ./tallies { Tallies }
@@ -14,7 +15,10 @@ view Page() {
         <Floor/>
         <Tray/>
       </div>
-      <aside><Tallies hall={session.game.hall}/></aside>
+      <aside>
+        <Tallies hall={session.game.hall}/>
+        <Inspector/>
+      </aside>
     </main>
   </div>
 }

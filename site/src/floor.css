@@ -16,39 +16,20 @@ svg {
   user-select: none;
 }
 
-.sightline {
-  stroke: #85705f;
-  stroke-width: 2.8;
-  stroke-linecap: round;
-}
+.overlay { pointer-events: none }
 
-.sightline.idle { stroke-dasharray: 1 6 }
+.sightline { color: #85705f; stroke-width: 2.8; stroke-linecap: round; transition: opacity 0.15s }
+.shaft { stroke: currentColor }
+.head { fill: currentColor }
+.idle .shaft { stroke-dasharray: 1 6 }
+.watching { color: var(--watching); stroke-width: 4 }
+.audience { color: var(--audience); stroke-width: 4 }
+.overlay:has(.watching, .audience) .sightline:not(.watching, .audience) { opacity: 0.45 }
 
-.seat { outline: none; -webkit-tap-highlight-color: transparent }
-.seat.open { cursor: pointer }
-.target { fill: transparent; stroke-width: 2.5 }
-.seat:focus-visible .target { stroke: var(--ink) }
-.rug { fill: #6b3f2a22; stroke-width: 3 }
-
-/* These are the neighbors who would take what you're holding. */
-.guest.open .target { fill: #62a8ee2e }
-.guest.open .rug { fill: #cfe6fd; stroke: #2f7fd1 }
-
-.name {
-  font: italic 15px var(--font-heading);
-  text-anchor: middle;
-  fill: #55414f;
-}
-
-.chair { stroke: #7d6248; stroke-width: 1.6; stroke-linejoin: round }
-.wood { fill: #dfbf7a }
-.velvet { fill: #b79ac4 }
-
-.you { pointer-events: none }
-.you .tag { fill: var(--ink) }
-.you .name { font: 700 14px var(--font-sans); fill: white }
+.ghost { opacity: 0.55 }
+.tag { fill: var(--ink) }
+.name { font: 700 14px var(--font-sans); text-anchor: middle; fill: white }
 
 @media (max-width: 54rem) {
   svg { position: static; display: block; width: 100%; height: auto; max-height: min(30rem, 85dvh); padding: 0.5rem 0.25rem }
-  .name { font-size: 19px }
 }

@@ -1,10 +1,6 @@
 // What people wear, and the rule by which they copy it.
 
-pub table Slot | plural: Str {
-  hat          | "Hats"
-  outfit       | "Outfits"
-  shoes        | "Shoes"
-}
+pub type Slot = hat | outfit | shoes
 
 // Each style comes as a hat, an outfit and a pair of shoes.
 pub type Style = bedtime | noble | military | dandy

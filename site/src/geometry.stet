@@ -3,22 +3,23 @@ import ./hall { Hall, Place }
 
 const column_width = 94.0
 const row_height = 168.0
-const side_margin = 66.0
-const headroom = 146.0
+const side_margin = 80.0
+const headroom = 150.0
 const legroom = 34.0
 
 // A sightline joins two people's waists, and stops short of each of them.
 const waist = 44.0
 const clearance_beside = 46.0
 const clearance_below = 76.0
-const clearance_above = 62.0
+const clearance_above = 66.0
 
 // Two guests who watch each other each keep this far to their own side.
 const lane = 6.0
 
 pub data Point { x: F64, y: F64 }
 
-pub data Arrow { from: Point, to: Point }
+// An arrow points clockwise from the right by `degrees`.
+pub data Arrow { tip: Point, length: F64, degrees: F64 }
 
 pub fn feet_at(place: Place) -> Point {
   Point {
@@ -35,6 +36,10 @@ pub fn extent(hall: Hall) -> Point {
   Point { x: corner.x + side_margin, y: corner.y + legroom }
 }
 
+pub fn is_at_right_edge(hall: Hall, seat: Int) -> Bool {
+  hall.seats.all(other => other.place.column <= hall.seats[seat].place.column)
+}
+
 // The arrow from a guest to a seat that they watch.
 pub fn sightline(hall: Hall, watcher: Int, watched: Int) -> Arrow {
   (from, to) = (feet_at(hall.seats[watcher].place), feet_at(hall.seats[watched].place))
@@ -42,13 +47,11 @@ pub fn sightline(hall: Hall, watcher: Int, watched: Int) -> Arrow {
   (dx, dy) = ((to.x - from.x) / length, (to.y - from.y) / length)
   is_mutual = hall.guest(watched) is some(guest) and guest.watches.has(watcher)
   aside = if is_mutual { lane } else { 0.0 }
-  (start, end) = (clearance(dy), clearance(-dy))
+  short = clearance(-dy)
   Arrow {
-    from: Point {
-      x: from.x + dx * start - dy * aside,
-      y: from.y - waist + dy * start + dx * aside,
-    },
-    to: Point { x: to.x - dx * end - dy * aside, y: to.y - waist - dy * end + dx * aside },
+    tip: Point { x: to.x - dx * short - dy * aside, y: to.y - waist - dy * short + dx * aside },
+    length: length - short - clearance(dy),
+    degrees: dy.atan2(dx).to_degrees(),
   }
 }
 

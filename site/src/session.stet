@@ -1,9 +1,9 @@
 // The game that's being played, and what the player is in the middle of doing.
 import ./game { Game }
 import ./garments { Garment }
-import ./hall { Move }
+import ./hall { Hall, Move }
 import ./palace { rooms }
-import ./turn { Turn, turn_of }
+import ./turn { Imitation, Turn, imitations_in, turn_of }
 import ./wording { garment_name, refusal, report }
 
 pub var room_index = 0
@@ -15,6 +15,21 @@ pub var last_turn: Turn? = none
 // The place in the bag of the garment that you've picked to trade.
 pub var pocket: Int? = none
 pub live held: Garment? = if @pocket is some(pocket) { @game.hall.bag.get(pocket) } else { none }
+
+// The seat that's under the pointer, has the focus or was last tapped.
+pub var pointed: Int? = none
+
+// The move that you'd make by choosing that seat.
+pub live preview: Move? = if @pointed is some(seat) { move_at(seat) } else { none }
+
+// The hall that the guests will decide from, as far as can be told yet.
+pub live outlook: Hall = if @preview is some(move) {
+  @game.hall.after_move(move)
+} else {
+  @game.hall
+}
+
+pub live forecast: List<Imitation> = if @is_playing { imitations_in(@outlook) } else { [] }
 
 // An answer to the last thing that you tried, if that wasn't a move.
 var remark: Text? = none
@@ -33,7 +48,7 @@ pub live status: Text = if @remark is some(remark) {
 pub fn pick(chosen: Int) {
   if not @is_playing { return }
   @pocket = if @pocket == some(chosen) { none } else { chosen }
-  @remark = none
+  (@pointed, @remark) = (none, none)
 }
 
 // The move that choosing this seat would make.
@@ -42,7 +57,14 @@ pub fn move_at(seat: Int) -> Move? {
   if @game.allows(move) { move } else { none }
 }
 
+pub fn point_at(seat: Int) { @pointed = seat }
+
+pub fn point_away_from(seat: Int) {
+  if @pointed == some(seat) { @pointed = none }
+}
+
 pub fn choose_seat(seat: Int) {
+  @pointed = seat
   if move_at(seat) is some(move) {
     play(move)
   } else if @is_playing {
@@ -63,4 +85,6 @@ pub fn restart() {
 }
 
 // Drops everything that was about the hall as it used to be.
-fn forget_turn() { (@last_turn, @pocket, @remark) = (none, none, none) }
+fn forget_turn() {
+  (@last_turn, @pocket, @pointed, @remark) = (none, none, none, none)
+}

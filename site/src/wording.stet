@@ -1,7 +1,7 @@
 // What the page calls things, and the sentences that it makes from them.
 import ./cast { courtier }
-import ./garments { Attire, Garment, Slot, Style }
-import ./hall { Hall }
+import ./garments { Attire, Garment, Slot, Style, fashion }
+import ./hall { Guest, Hall }
 import ./turn { Imitation, Turn }
 
 table name_of(slot: Slot, style: Style) -> Str {
@@ -39,8 +39,33 @@ pub fn seat_label(hall: Hall, seat: Int) -> Text {
   mark = hall.seats[seat].mark
   if seat == hall.your_seat { return "You, in chair {mark}" }
   guest = hall.guest(seat) else return "Empty chair {mark}"
-  watched = listing(guest.watches.map(other => occupant(hall, other)))
-  "{courtier(mark).title}, in {attire_name(guest.attire)}, watching {watched}"
+  "{courtier(mark).title}, in {attire_name(guest.attire)}, watching {watch_list(hall, guest)}"
+}
+
+pub fn watch_list(hall: Hall, guest: Guest) -> Text {
+  listing(guest.watches.map(seat => occupant(hall, seat)))
+}
+
+pub fn audience(hall: Hall, seat: Int) -> Text {
+  var watchers = List<Text>()
+  for other in 0..hall.seats.size {
+    if hall.guest(other) is some(guest) and guest.watches.has(seat) {
+      watchers.push(occupant(hall, other))
+    }
+  }
+
+  "Watched by {if watchers.is_empty() { "nobody" } else { listing(watchers) }}."
+}
+
+// What a guest will do about one slot, and why.
+pub fn decision(attire: Attire, seen: [Attire], slot: Slot) -> Text {
+  worn = garment_name(attire.garment(slot))
+  style = fashion(seen, slot) else return "No majority: keeps the {worn}"
+  if style == attire.style(slot) {
+    "Agrees: keeps the {worn}"
+  } else {
+    "Copies the {name_of(slot, style)}"
+  }
 }
 
 fn attire_name(attire: Attire) -> Text {

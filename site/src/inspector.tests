@@ -1,0 +1,68 @@
+import test_tabs { BrowserTab, css, open_blank_tab, open_tab }
+import ./playing { bag, choose, converts, countdown, give }
+
+with test_tabs
+
+// The guests whose bubbles hold a hat of this style.
+fn thinking_of(tab: BrowserTab, style: Str) -> Text {
+  thought = "[data-slot=hat][data-style={style}]"
+  "ABCDE".bytes
+    .filter(mark => tab.count(css("[data-thinker={Char(mark)}] {thought}")) > 0)
+    .utf8_lossy()
+}
+
+test "pointing at a guest tells whom they watch, who watches them, and what they'll do" {
+  tab = open_tab("/")
+  give(tab, "Nightcap", "D")
+  tab.hover(css("[data-mark=B]"))
+  expect tab.texts(css(".inspector :is(h3, p, li)")) == [
+    "The Baroness",
+    "Watches the Archbishop and the Duke.",
+    "Copies the nightcap",
+    "No majority: keeps the ermine robe",
+    "No majority: keeps the buckled shoes",
+    "Watched by the Archbishop.",
+  ]
+  expect tab.count(css(".sightline.watching")) == 2 and tab.count(css(".sightline.audience")) == 1
+
+  tab.hover(css("[data-mark=A]"))
+  expect tab.texts(css(".decisions li"))[0] == "Agrees: keeps the nightcap"
+  expect tab.count(css(".seen .bedtime")) == 4
+  tab.hover(css("h1"))
+  expect tab.is_visible("Reading the room")
+}
+
+test "the bubbles foretell a trade, which isn't made until you click" {
+  tab = open_tab("/")
+  tab.click("Nightcap")
+  tab.hover(css("[data-mark=D]"))
+  expect thinking_of(tab, "bedtime") == "AC" and converts(tab, :hat) == "D"
+  tab.hover(css("h1"))
+  expect thinking_of(tab, "bedtime") == "" and converts(tab, :hat) == ""
+  expect bag(tab)[0] == "Nightcap" and countdown(tab)[1] == "0 made, par 4"
+
+  choose(tab, "D")
+  expect converts(tab, :hat) == "ACD" and thinking_of(tab, "bedtime") == "BE"
+}
+
+test "pointing at an empty chair tells who would see you there" {
+  tab = open_tab("/")
+  tab.hover(css("[data-mark='2']"))
+  expect tab.texts(css(".inspector :is(h3, p)"))
+    == ["Chair 2 after this move", "Watched by nobody."]
+  expect tab.count(css(".sightline.idle")) == 2
+  choose(tab, "2")
+  tab.hover(css("[data-mark='1']"))
+  expect tab.texts(css(".inspector p")) == ["Watched by the Archbishop and the Countess."]
+  expect tab.count(css(".sightline.idle")) == 0
+}
+
+test "a tap inspects a guest, and picking a garment afterward doesn't dress them" {
+  tab = open_blank_tab()
+  tab.add_touch_screen()
+  tab.visit("/")
+  tab.tap(css("[data-mark=D]"))
+  expect tab.texts(css(".inspector h3")) == ["The Duke"]
+  tab.tap("Nightcap")
+  expect converts(tab, :hat) == ""
+}

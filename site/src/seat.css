@@ -1,0 +1,24 @@
+.seat { outline: none; -webkit-tap-highlight-color: transparent }
+.seat.open { cursor: pointer }
+.target { fill: transparent; stroke-width: 2.5 }
+.seat.pointed .target { fill: #ffffff8c }
+.seat:focus-visible .target { stroke: var(--ink) }
+.rug { fill: #6b3f2a22; stroke-width: 3 }
+
+/* These are the neighbors who would take what you're holding. */
+.guest.open .target { fill: #62a8ee2e }
+.guest.open .rug { fill: #cfe6fd; stroke: #2f7fd1 }
+
+.name {
+  font: italic 15px var(--font-heading);
+  text-anchor: middle;
+  fill: #55414f;
+}
+
+.chair { stroke: #7d6248; stroke-width: 1.6; stroke-linejoin: round }
+.wood { fill: #dfbf7a }
+.velvet { fill: #b79ac4 }
+
+@media (max-width: 54rem) {
+  .name { font-size: 18px }
+}
