@@ -10,6 +10,9 @@
   --gold: #f3cd62;
   --parchment: #fdf8ec;
   --bedtime: #62a8ee;
+  --noble: #c92f45;
+  --military: #2c7a55;
+  --dandy: #f4a623;
   --watching: #c2410c;
   --audience: #6d35c9;
 }

@@ -13,12 +13,14 @@
 header {
   display: flex;
   align-items: center;
-  justify-content: space-between;
-  gap: 0.5rem;
+  gap: 0.2rem;
   min-height: 3.5rem;
 }
 
-h1 { margin: 0; color: var(--gold); font-size: 1.6rem; font-weight: 600; line-height: 1.1 }
+header button { color: #eadffb }
+header button:hover { background: #ffffff22; color: white }
+
+h1 { flex: 1; margin: 0; color: var(--gold); font-size: 1.6rem; font-weight: 600; line-height: 1.1 }
 h1 i { color: #cfc0ee; font-size: 0.75em; font-weight: 400 }
 
 main {

@@ -39,3 +39,8 @@ pub fn fidget(tab: BrowserTab, moves: Int) {
     choose(tab, if move % 2 == 0 { "2" } else { "1" })
   }
 }
+
+pub fn enter(tab: BrowserTab, room: Int) {
+  tab.click(css("header button", showing: "Room"))
+  tab.click(css(".room:nth-of-type({room})"))
+}

@@ -1,14 +1,19 @@
 // The game that's being played, and what the player is in the middle of doing.
+import storage
 import ./game { Game }
 import ./garments { Garment }
 import ./hall { Hall, Move }
 import ./palace { rooms }
+import ./progress { Progress }
 import ./turn { Imitation, Turn, imitations_in, turn_of }
 import ./wording { garment_name, refusal, report }
 
-pub var room_index = 0
+pub live saved = storage.slot("progress", Progress {})
+
+pub var room_index: Int = @saved.value.last_room_index()
 pub live room = rooms[@room_index]
-pub var game: Game = rooms[0].new_game()
+pub live has_next_room = @room_index + 1 < rooms.size
+pub var game: Game = rooms[@room_index].new_game()
 pub live is_playing = @game.outcome() == :playing
 pub var last_turn: Turn? = none
 
@@ -77,6 +82,18 @@ fn play(move: Move) {
   if not @game.play(move) { return }
   forget_turn()
   @last_turn = turn
+  if @game.outcome() == :won { record_win() }
+}
+
+fn record_win() {
+  (name, moves) = (copy @room.name, @game.moves.size)
+  @saved.change(it => it.record_win(name, moves))
+}
+
+pub fn enter(index: Int) {
+  @room_index = index
+  restart()
+  @saved.change(it => it.last_room = rooms[index].name)
 }
 
 pub fn restart() {

@@ -1,11 +1,11 @@
-// The bar under the hall, with your bag and the controls.
+// The bar under the hall, with your bag and the controls, and at the end with the verdict.
 import icons { Icon }
 import ./session
 import ./verdict { Verdict }
 import ./wardrobe { GarmentIcon }
 import ./wording { capitalized, garment_name }
 
-pub view Tray() {
+pub view Tray(on.finish) {
   if session.is_playing {
     <div class="tray">
       <Bag/>
@@ -13,7 +13,19 @@ pub view Tray() {
       <div class="controls"><RestartButton/></div>
     </div>
   } else {
-    <Verdict><RestartButton/></Verdict>
+    <Verdict>
+      <RestartButton/>
+      if session.game.outcome() == :won {
+        if session.has_next_room {
+          <button class="primary" autofocus on.click={session.enter(session.room_index + 1)}>
+            "Next room"
+            <Icon name={icons.arrow_right}/>
+          </button>
+        } else {
+          <button class="primary" autofocus on.click={on.finish()}>"Count your crowns"</button>
+        }
+      }
+    </Verdict>
   }
 }
 

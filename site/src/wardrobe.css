@@ -6,9 +6,9 @@
 }
 
 .bedtime { --cloth: var(--bedtime) }
-.noble { --cloth: #c92f45 }
-.military { --cloth: #2c7a55 }
-.dandy { --cloth: #f4a623 }
+.noble { --cloth: var(--noble) }
+.military { --cloth: var(--military) }
+.dandy { --cloth: var(--dandy) }
 
 .cloth { fill: var(--cloth) }
 .white { fill: #fffdf8 }

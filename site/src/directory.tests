@@ -1,0 +1,71 @@
+import test_tabs { BrowserTab, css, open_tab }
+import ./playing { bag, choose, countdown, dress_the_duke, enter, fidget, give }
+
+with test_tabs
+
+// The total of crowns, and then what's said of the first two rooms.
+fn scores(tab: BrowserTab) -> List<Text> {
+  tab.click(css("header button", showing: "Room"))
+  found = tab.texts(css(".total, .room:nth-of-type(-n + 2) small"))
+  tab.click("Close")
+  found
+}
+
+fn win_the_staircase(tab: BrowserTab) {
+  give(tab, "Pajamas", "B")
+  choose(tab, "1")
+  choose(tab, "2")
+}
+
+test "a win leads to the next room, and a reload comes back to it" {
+  tab = open_tab("/")
+  expect scores(tab) == ["0 of 36 crowns", "Par 4", "Par 3"]
+  dress_the_duke(tab)
+  tab.click("Next room")
+  expect tab.texts(css("h2")) == ["The Grand Staircase"] and bag(tab) == ["Pajamas"]
+  tab.reload()
+  expect tab.is_visible("Room 2 of 12") and countdown(tab)[1] == "0 made, par 3"
+  expect scores(tab) == ["3 of 36 crowns", "Par 4, your best 4", "Par 3"]
+}
+
+test "a better game replaces a score, and a worse or lost one doesn't" {
+  tab = open_tab("/")
+  fidget(tab, 7)
+  expect scores(tab)[1] == "Par 4" and not tab.is_visible("Next room")
+  for (wasted, crowns, best) in [(2, 1, 6), (0, 3, 4), (2, 3, 4)] {
+    tab.click("Restart")
+    fidget(tab, wasted)
+    dress_the_duke(tab)
+    expect scores(tab)[..2] == ["{crowns} of 36 crowns", "Par 4, your best {best}"]
+  }
+}
+
+test "two tabs keep their own games, and pool their crowns" {
+  (first, second) = (open_tab("/"), open_tab("/"))
+  give(first, "Nightcap", "D")
+  enter(second, 2)
+  win_the_staircase(second)
+  for garment in ["Pajamas", "Slippers"] { give(first, garment, "D") }
+  choose(first, "2")
+  expect scores(first) == ["6 of 36 crowns", "Par 4, your best 4", "Par 3, your best 3"]
+  expect scores(second) == scores(first)
+}
+
+test "choosing the room that you're in keeps the game, and another room drops what you held" {
+  tab = open_tab("/")
+  give(tab, "Nightcap", "D")
+  enter(tab, 1)
+  expect countdown(tab)[1] == "1 made, par 4"
+  enter(tab, 12)
+  tab.click("Slippers")
+  tab.hover(css("[data-mark=L]"))
+  enter(tab, 2)
+  expect tab.count(css(".pocket[aria-pressed=true]")) == 0 and tab.is_visible("Reading the room")
+}
+
+test "saved progress that makes no sense starts the palace afresh" {
+  tab = open_tab("/")
+  tab.store(:local, "progress", each("[1, 2", `{"last_room":"The Moat"}`))
+  tab.reload()
+  expect tab.is_visible("Room 1 of 12")
+}
