@@ -1,6 +1,9 @@
 import icons { Icon }
+import widgets/shortcuts
+import ./commands
 import ./directory { Directory }
 import ./floor { Floor }
+import ./help { Help }
 import ./inspector { Inspector }
 import ./palace { rooms }
 import ./procession { Procession }
@@ -8,31 +11,51 @@ import ./session
 import ./tallies { Tallies }
 import ./tray { Tray }
 
-view Page() {
-  var shows_rooms = false
+type Overlay = rooms | help
 
-  <div class="palace light">
-    <header>
-      <h1>"Pajamas " <i>"at the"</i> " Coronation"</h1>
-      <button class="ghost" on.click={@shows_rooms = true}>
-        <Icon name={icons.castle}/>
-        "Room {session.room_index + 1} of {rooms.size}"
-      </button>
-    </header>
+var overlay: Overlay? = none
+
+view Page() {
+  var listener = shortcuts.Listener()
+
+  <div
+    class="palace light"
+    on.keydown={
+      if @overlay is none and @listener.press(event, commands.all) is some(chosen) {
+        commands.run(chosen)
+      }
+    }
+  >
+    <Masthead/>
     <main>
       <Introduction/>
       <div class="stage">
         <Procession/>
         <Floor key={session.room_index}/>
-        <Tray on.finish={@shows_rooms = true}/>
+        <Tray on.finish={@overlay = :rooms}/>
       </div>
       <aside>
         <Tallies hall={session.game.hall}/>
         <Inspector/>
       </aside>
     </main>
-    if @shows_rooms { <Directory on.close={@shows_rooms = false}/> }
+    if @overlay is some(:rooms) { <Directory on.close={@overlay = none}/> }
+    if @overlay is some(:help) { <Help on.close={@overlay = none}/> }
   </div>
+}
+
+view Masthead() {
+  <header>
+    <h1>"Pajamas " <i>"at the"</i> " Coronation"</h1>
+    <button class="ghost" on.click={@overlay = :rooms}>
+      <Icon name={icons.castle}/>
+      "Room {session.room_index + 1} of {rooms.size}"
+    </button>
+    <button class="ghost" aria-label="How to play" on.click={@overlay = :help}>
+      <Icon name={icons.circle_question_mark}/>
+      <span class="wide-only">"How to play"</span>
+    </button>
+  </header>
 }
 
 view Introduction() {

@@ -1,5 +1,6 @@
 // The game that's being played, and what the player is in the middle of doing.
 import storage
+import extra/undo
 import ./game { Game }
 import ./garments { Garment }
 import ./hall { Hall, Move }
@@ -16,6 +17,8 @@ pub live has_next_room = @room_index + 1 < rooms.size
 pub var game: Game = rooms[@room_index].new_game()
 pub live is_playing = @game.outcome() == :playing
 pub var last_turn: Turn? = none
+var history = undo.History<Game>.new()
+pub live can_undo = @history.can_undo()
 
 // The place in the bag of the garment that you've picked to trade.
 pub var pocket: Int? = none
@@ -56,6 +59,8 @@ pub fn pick(chosen: Int) {
   (@pointed, @remark) = (none, none)
 }
 
+pub fn put_back() { (@pocket, @remark) = (none, none) }
+
 // The move that choosing this seat would make.
 pub fn move_at(seat: Int) -> Move? {
   move: Move = if @game.hall.is_free(seat) { :sit(seat) } else { :trade(seat, try @held) }
@@ -79,7 +84,9 @@ pub fn choose_seat(seat: Int) {
 
 fn play(move: Move) {
   turn = turn_of(@game.hall, move)
+  before = copy @game
   if not @game.play(move) { return }
+  @history.record(before)
   forget_turn()
   @last_turn = turn
   if @game.outcome() == :won { record_win() }
@@ -96,7 +103,12 @@ pub fn enter(index: Int) {
   @saved.change(it => it.last_room = rooms[index].name)
 }
 
+pub fn undo_move() {
+  if @history.undo(edit @game) { forget_turn() }
+}
+
 pub fn restart() {
+  @history.clear()
   @game = @room.new_game()
   forget_turn()
 }

@@ -10,11 +10,11 @@ pub view Tray(on.finish) {
     <div class="tray">
       <Bag/>
       <p class="remarks" role="status">{session.status}</p>
-      <div class="controls"><RestartButton/></div>
+      <div class="controls"><SecondThoughts/></div>
     </div>
   } else {
     <Verdict>
-      <RestartButton/>
+      <SecondThoughts/>
       if session.game.outcome() == :won {
         if session.has_next_room {
           <button class="primary" autofocus on.click={session.enter(session.room_index + 1)}>
@@ -29,8 +29,12 @@ pub view Tray(on.finish) {
   }
 }
 
-view RestartButton() {
-  <button disabled={session.game.moves.is_empty()} on.click={session.restart()}>
+view SecondThoughts() {
+  <button disabled={not session.can_undo} on.click={session.undo_move()}>
+    <Icon name={icons.undo_2}/>
+    "Undo"
+  </button>
+  <button disabled={not session.can_undo} on.click={session.restart()}>
     <Icon name={icons.rotate_ccw}/>
     "Restart"
   </button>
