@@ -35,7 +35,7 @@ view Page() {
         <Tray on.finish={@overlay = :rooms}/>
       </div>
       <aside>
-        <Tallies hall={session.game.hall}/>
+        <Tallies hall={session.shown}/>
         <Inspector/>
       </aside>
     </main>

@@ -22,3 +22,9 @@
   44%, 70% { translate: 1.8px 0 }
   76%, 94% { translate: 0 1.2px }
 }
+
+.worn { transform-box: fill-box; transform-origin: center; animation: put-on 0.3s ease-out }
+
+@keyframes put-on {
+  40% { scale: 1.22 }
+}

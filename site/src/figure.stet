@@ -20,7 +20,7 @@ pub view Figure(attire: Attire, hair: Hair, skin: Literal, hair_color: Literal, 
 }
 
 view Worn(garment: Garment) {
-  <g class="worn" data-slot={garment.slot.name} data-style={garment.style.name}>
+  <g class="worn" key={garment.style} data-slot={garment.slot.name} data-style={garment.style.name}>
     <GarmentArt garment={garment}/>
   </g>
 }

@@ -26,9 +26,19 @@ svg {
 .audience { color: var(--audience); stroke-width: 4 }
 .overlay:has(.watching, .audience) .sightline:not(.watching, .audience) { opacity: 0.45 }
 
+.you { transition: translate 0.35s ease-in-out }
 .ghost { opacity: 0.55 }
 .tag { fill: var(--ink) }
 .name { font: 700 14px var(--font-sans); text-anchor: middle; fill: white }
+
+.celebrating .sightline { opacity: 0; transition-duration: 0.8s }
+.celebrating :global(.figure) { animation: hop 0.9s var(--glance-delay, 0s) ease-in-out infinite }
+
+@keyframes hop {
+  0%, 100% { rotate: -3deg }
+  25%, 75% { translate: 0 -7px }
+  50% { rotate: 3deg; translate: 0 0 }
+}
 
 @media (max-width: 54rem) {
   svg { position: static; display: block; width: 100%; height: auto; max-height: min(30rem, 85dvh); padding: 0.5rem 0.25rem }

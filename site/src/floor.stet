@@ -1,6 +1,7 @@
 // The floor of the hall, with everyone on it and an arrow for each look.
 import ./bubble { Bubble }
 import ./figure { Figure }
+import ./flights { Flights }
 import ./garments { pajamas }
 import ./geometry { extent, feet_at, is_at_right_edge, sightline }
 import ./hall { Hall }
@@ -8,10 +9,10 @@ import ./seat { SeatButton }
 import ./session
 
 pub view Floor() {
-  hall = session.game.hall
+  hall = session.shown
   corner = extent(hall)
 
-  <div class="floor">
+  <div class="floor" class.celebrating={session.has_verdict and hall.is_ordinary()}>
     <svg viewBox="0 0 {corner.x} {corner.y}" role="group" aria-label="The hall">
       for seat in 0..hall.seats.size { <SeatButton hall={hall} seat={seat}/> }
       <g class="overlay" aria-hidden="true">
@@ -21,6 +22,7 @@ pub view Floor() {
         }
         <Sightlines hall={session.outlook}/>
         <Thoughts hall={hall}/>
+        if session.sweeping is some(turn) { <Flights key={session.game.moves.size} turn={turn}/> }
       </g>
     </svg>
   </div>

@@ -1,8 +1,12 @@
 // Steps that the page tests share.
-import test_tabs { BrowserTab, css }
+import test_tabs { BrowserTab, css, wait }
 import ./garments { Slot }
 
-pub fn choose(tab: BrowserTab, mark: Str) { tab.click(css("[data-mark='{mark}']")) }
+// Clicks a seat, and lets the round play out.
+pub fn choose(tab: BrowserTab, mark: Str) {
+  tab.click(css("[data-mark='{mark}']"))
+  wait(1100ms)
+}
 
 pub fn give(tab: BrowserTab, garment: Str, mark: Str) {
   tab.click(css(".pocket:nth-of-type({(bag(tab).find(garment) else panic("no {garment}")) + 1})"))

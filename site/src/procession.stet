@@ -7,14 +7,14 @@ pub view Procession() {
   deadline = session.game.deadline
 
   // There's no need to dawdle once you're ready.
-  reached = if session.is_playing { made } else { deadline }
+  reached = if session.has_verdict { deadline } else { made }
 
   <div class="wall" style.--hue={(265 + session.room_index * 47) % 360}>
     <div class="arcade" style.--bays={deadline + 1} style.--reached={reached} aria-hidden="true">
       for bay in 0..deadline {
         <div class="window" class.passed={bay < made} class.par={bay == session.room.par}></div>
       }
-      <div class="door" class.open={not session.is_playing}></div>
+      <div class="door" class.open={session.has_verdict}></div>
       <div class="walker"><Monarch/></div>
     </div>
     <p class="countdown" class.urgent={session.is_playing and left == 1}>

@@ -9,6 +9,9 @@ import ./progress { Progress }
 import ./turn { Imitation, Turn, imitations_in, turn_of }
 import ./wording { garment_name, refusal, report }
 
+const trade_time = 450ms
+const sweep_time = 1s
+
 pub live saved = storage.slot("progress", Progress {})
 
 pub var room_index: Int = @saved.value.last_room_index()
@@ -16,9 +19,14 @@ pub live room = rooms[@room_index]
 pub live has_next_room = @room_index + 1 < rooms.size
 pub var game: Game = rooms[@room_index].new_game()
 pub live is_playing = @game.outcome() == :playing
-pub var last_turn: Turn? = none
+var last_turn: Turn? = none
 var history = undo.History<Game>.new()
 pub live can_undo = @history.can_undo()
+
+// A move counts at once, but the picture stays midway through it while the garments fly.
+pub live sweeping: Turn? = if sweep.running { @last_turn } else { none }
+pub live shown: Hall = if @sweeping is some(turn) { turn.midway } else { @game.hall }
+pub live has_verdict = not @is_playing and @sweeping is none
 
 // The place in the bag of the garment that you've picked to trade.
 pub var pocket: Int? = none
@@ -28,16 +36,20 @@ pub live held: Garment? = if @pocket is some(pocket) { @game.hall.bag.get(pocket
 pub var pointed: Int? = none
 
 // The move that you'd make by choosing that seat.
-pub live preview: Move? = if @pointed is some(seat) { move_at(seat) } else { none }
-
-// The hall that the guests will decide from, as far as can be told yet.
-pub live outlook: Hall = if @preview is some(move) {
-  @game.hall.after_move(move)
+pub live preview: Move? = if @pointed is some(seat) and @sweeping is none {
+  move_at(seat)
 } else {
-  @game.hall
+  none
 }
 
-pub live forecast: List<Imitation> = if @is_playing { imitations_in(@outlook) } else { [] }
+// The hall that the guests will decide from, as far as can be told yet.
+pub live outlook: Hall = if @preview is some(move) { @game.hall.after_move(move) } else { @shown }
+
+pub live forecast: List<Imitation> = if @is_playing and @sweeping is none {
+  imitations_in(@outlook)
+} else {
+  []
+}
 
 // An answer to the last thing that you tried, if that wasn't a move.
 var remark: Text? = none
@@ -88,8 +100,15 @@ fn play(move: Move) {
   if not @game.play(move) { return }
   @history.record(before)
   forget_turn()
+  sweep(if turn.imitations.is_empty() { trade_time } else { sweep_time })
   @last_turn = turn
   if @game.outcome() == :won { record_win() }
+}
+
+action sweep(time: Duration) {
+  restart if running
+
+  await sleep(time)
 }
 
 fn record_win() {

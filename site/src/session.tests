@@ -1,5 +1,5 @@
-import test_tabs { css, open_tab }
-import ./playing { bag, choose, converts, give, marks, status }
+import test_tabs { css, open_tab, wait }
+import ./playing { bag, choose, converts, countdown, give, marks, status }
 
 with test_tabs
 
@@ -58,12 +58,14 @@ test "a double click on a chair is one move" {
   tab = open_tab("/")
   tab.double_click(css("[data-mark='2']"))
   expect tab.attribute(css("[data-mark='2']"), "aria-label") == "You, in chair 2"
+  expect countdown(tab)[1] == "1 made, par 4"
 }
 
 test "the keyboard can make a move" {
   tab = open_tab("/")
   tab.press_in("Nightcap", "enter")
   tab.press_in(css("[data-mark=D]"), "space")
+  wait(1100ms)
   expect converts(tab, :hat) == "ACD"
 }
 

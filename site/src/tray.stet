@@ -6,7 +6,7 @@ import ./wardrobe { GarmentIcon }
 import ./wording { capitalized, garment_name }
 
 pub view Tray(on.finish) {
-  if session.is_playing {
+  if not session.has_verdict {
     <div class="tray">
       <Bag/>
       <p class="remarks" role="status">{session.status}</p>

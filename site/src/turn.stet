@@ -15,6 +15,20 @@ pub fn turn_of(hall: Hall, move: Move) -> Turn {
   Turn { before: hall, move, imitations: imitations_in(midway), midway }
 }
 
+// The guest whom you traded with, if you did, and what they gave you.
+pub fn Turn.taken(self) -> (Int, Garment)? {
+  :trade(seat, given) = @move else return none
+  attire = try @before.attire_at(seat)
+  (seat, attire.garment(given.slot))
+}
+
+// The seats of the people whom a guest copied.
+pub fn Turn.models(self, imitation: Imitation) -> List<Int> {
+  guest = @midway.guest(imitation.seat) else return []
+  garment = imitation.garment
+  guest.watches.filter(seat => @midway.attire_at(seat)?.garment(garment.slot) == some(garment))
+}
+
 // All that would change if a round of imitation swept this hall.
 pub fn imitations_in(hall: Hall) -> List<Imitation> {
   after = hall.after_imitation()

@@ -6,6 +6,7 @@
   padding: 0.4rem 1.1rem;
   border-top: 1px solid #dcc9a4;
   background: #fbe3e0;
+  animation: appear 0.5s;
 }
 
 .verdict.won { background: #e0effe }
@@ -16,6 +17,10 @@ h3 { font-size: 1.45rem; line-height: 1.15 }
 .quote { font: italic 1.05rem / 1.25 var(--font-heading) }
 .result { font-size: 0.875rem }
 .choices { display: flex; gap: 0.4rem }
+
+@keyframes appear {
+  from { opacity: 0 }
+}
 
 @media (max-width: 70rem) {
   .verdict { flex-wrap: wrap; justify-content: center; padding-block: 0.75rem }

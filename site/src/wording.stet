@@ -79,9 +79,9 @@ pub fn report(turn: Turn) -> Text {
   deed = match turn.move {
     :sit(seat) => "You move to {occupant(turn.before, seat)}."
     :trade(seat, garment) => {
-      attire = turn.before.attire_at(seat) else panic("a trade needs a guest")
-      taken = garment_name(attire.garment(garment.slot))
-      "You give {occupant(turn.before, seat)} your {garment_name(garment)}, and bag the {taken}."
+      (_, taken) = turn.taken() else panic("a trade needs a guest")
+      who = occupant(turn.before, seat)
+      "You give {who} your {garment_name(garment)}, and bag the {garment_name(taken)}."
     }
   }
 
