@@ -2,13 +2,14 @@
 import widgets/shortcuts { Command }
 import ./session
 
-pub type Action = pick(Int) | put_back | undo | restart
+pub type Action = pick(Int) | put_back | undo | restart | hint
 
 // The help lists these, and the number keys have a line of their own there.
 pub const listed: List<Command<Action>> = [
   Command { id: Action.put_back, label: "Put a garment back", keys: "escape" },
   Command { id: Action.undo, label: "Undo", keys: "u" },
   Command { id: Action.restart, label: "Restart the room", keys: "r" },
+  Command { id: Action.hint, label: "Ask for a hint", keys: "h" },
 ]
 
 pub live all: List<Command<Action>> = listed
@@ -23,5 +24,6 @@ pub fn run(chosen: Action) {
     :put_back => session.put_back()
     :undo => session.undo_move()
     :restart => session.restart()
+    :hint => session.ask_footman()
   }
 }

@@ -26,6 +26,12 @@ pub fn Hall.new(take seats: List<Seat>, your_seat: Int, take bag: List<Garment>)
   Hall { seats, your_seat, bag }
 }
 
+pub fn Move.seat(self) -> Int {
+  match self {
+    :trade(seat, _) | :sit(seat) => seat
+  }
+}
+
 pub fn Place.touches(self, other: Place) -> Bool {
   across = (Int(@column) - other.column).abs()
   along = (Int(@row) - other.row).abs()

@@ -9,6 +9,12 @@
 .guest.open .target { fill: #62a8ee2e }
 .guest.open .rug { fill: #cfe6fd; stroke: #2f7fd1 }
 
+.seat.hinted .target { fill: #ffd75e66; stroke: #c98a00; animation: beckon 0.8s infinite alternate }
+
+@keyframes beckon {
+  to { fill: #ffd75e22 }
+}
+
 .name {
   font: italic 15px var(--font-heading);
   text-anchor: middle;

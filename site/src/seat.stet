@@ -16,6 +16,7 @@ pub view SeatButton(hall: Hall, seat: Int) {
     class.guest={hall.guest(seat) is not none}
     class.open={session.move_at(seat) is not none}
     class.pointed={session.pointed == some(seat)}
+    class.hinted={session.hinted?.seat() == some(seat)}
     data-mark="{mark}"
     transform="translate({feet.x} {feet.y})"
     style.--glance-delay="{seat * -1300}ms"

@@ -1,13 +1,15 @@
 // The game that's being played, and what the player is in the middle of doing.
 import storage
+import worker
 import extra/undo
+import ./advice { Advice, advise }
 import ./game { Game }
 import ./garments { Garment }
 import ./hall { Hall, Move }
 import ./palace { rooms }
 import ./progress { Progress }
 import ./turn { Imitation, Turn, imitations_in, turn_of }
-import ./wording { garment_name, refusal, report }
+import ./wording { garment_name, refusal, report, whisper }
 
 const trade_time = 450ms
 const sweep_time = 1s
@@ -51,11 +53,18 @@ pub live forecast: List<Imitation> = if @is_playing and @sweeping is none {
   []
 }
 
+var hint: Advice? = none
+pub live hinted: Move? = if @hint is some(:play(move, _)) { move } else { none }
+
 // An answer to the last thing that you tried, if that wasn't a move.
 var remark: Text? = none
 
 pub live status: Text = if @remark is some(remark) {
   remark
+} else if ask_footman.running {
+  "The footman is thinking…"
+} else if @hint is some(hint) {
+  whisper(@game.hall, hint)
 } else if @held is some(held) {
   "Now choose a neighbor to take the {garment_name(held)}."
 } else if @last_turn is some(turn) {
@@ -116,6 +125,16 @@ fn record_win() {
   @saved.change(it => it.record_win(name, moves))
 }
 
+// The search can take a while in a large room, so it runs in a worker.
+pub action ask_footman() {
+  skip if running
+
+  if not @is_playing { return }
+  @remark = none
+  (start, now) = (copy @room.hall, copy @game)
+  @hint = await worker.run(() => advise(start, now))
+}
+
 pub fn enter(index: Int) {
   @room_index = index
   restart()
@@ -134,5 +153,6 @@ pub fn restart() {
 
 // Drops everything that was about the hall as it used to be.
 fn forget_turn() {
-  (@last_turn, @pocket, @pointed, @remark) = (none, none, none, none)
+  ask_footman.stop()
+  (@last_turn, @pocket, @pointed, @hint, @remark) = (none, none, none, none, none)
 }

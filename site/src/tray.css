@@ -52,6 +52,7 @@
   transition: translate 0.15s, background 0.15s;
 }
 
+.pocket.hinted { background: #ffe9a0; box-shadow: 0 0 0 3px #f0b400 }
 .pocket:hover { translate: 0 -2px; background: white }
 
 .pocket[aria-pressed="true"] {

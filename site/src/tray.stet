@@ -10,7 +10,10 @@ pub view Tray(on.finish) {
     <div class="tray">
       <Bag/>
       <p class="remarks" role="status">{session.status}</p>
-      <div class="controls"><SecondThoughts/></div>
+      <div class="controls">
+        <SecondThoughts/>
+        <button on.click={session.ask_footman()}><Icon name={icons.concierge_bell}/>"Hint"</button>
+      </div>
     </div>
   } else {
     <Verdict>
@@ -46,6 +49,7 @@ view Bag() {
     for pocket, garment in session.game.hall.bag key pocket {
       <button
         class="plain pocket"
+        class.hinted={session.hinted is some(:trade(_, wanted)) and wanted == garment}
         aria-pressed={session.pocket == some(pocket)}
         on.click={session.pick(pocket)}
       >

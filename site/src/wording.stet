@@ -1,7 +1,8 @@
 // What the page calls things, and the sentences that it makes from them.
+import ./advice { Advice }
 import ./cast { courtier }
 import ./garments { Attire, Garment, Slot, Style, fashion }
-import ./hall { Guest, Hall }
+import ./hall { Guest, Hall, Move }
 import ./turn { Imitation, Turn }
 
 table name_of(slot: Slot, style: Style) -> Str {
@@ -109,4 +110,22 @@ pub fn refusal(hall: Hall, seat: Int, held: Garment?) -> Text {
   if not hall.is_beside_you(seat) { return "{who} is too far away to trade with from this seat." }
   garment = held else return "{who} will trade. Pick something from your bag first."
   "{who} is already wearing the {garment_name(garment)}."
+}
+
+pub fn whisper(hall: Hall, advice: Advice) -> Text {
+  words = match advice {
+    :take_back(moves) => "It can't be done from here. Undo {moves.with_noun("move", "moves")}."
+    :play(move, moves_to_win) => {
+      "{instruction(hall, move)} You can win in {moves_to_win.with_noun("move", "moves")}."
+    }
+  }
+
+  "A footman whispers: “{words}”"
+}
+
+fn instruction(hall: Hall, move: Move) -> Text {
+  match move {
+    :sit(seat) => "Move to {occupant(hall, seat)}."
+    :trade(seat, garment) => "Give {occupant(hall, seat)} the {garment_name(garment)}."
+  }
 }
