@@ -17,7 +17,7 @@ header {
   min-height: 3.5rem;
 }
 
-header button { color: #eadffb }
+header button { background: none; color: #eadffb }
 header button:hover { background: #ffffff22; color: white }
 
 h1 { flex: 1; margin: 0; color: var(--gold); font-size: 1.6rem; font-weight: 600; line-height: 1.1 }

@@ -8,8 +8,12 @@ import ./inspector { Inspector }
 import ./palace { rooms }
 import ./procession { Procession }
 import ./session
+import ./sound
+import ./speaker { Speaker, WebAudio }
 import ./tallies { Tallies }
 import ./tray { Tray }
+
+with Speaker = WebAudio {}
 
 type Overlay = rooms | help
 
@@ -54,6 +58,14 @@ view Masthead() {
     <button class="ghost" aria-label="How to play" on.click={@overlay = :help}>
       <Icon name={icons.circle_question_mark}/>
       <span class="wide-only">"How to play"</span>
+    </button>
+    <button
+      class="ghost icon"
+      aria-label="Sound"
+      aria-pressed={sound.is_on.value}
+      on.click={sound.toggle()}
+    >
+      <Icon name={if sound.is_on.value { icons.volume_2 } else { icons.volume_x }}/>
     </button>
   </header>
 }

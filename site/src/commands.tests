@@ -1,7 +1,10 @@
 import test_tabs { css, open_tab, role }
-import ./playing { bag, choose, converts, countdown, dress_the_duke, enter, fidget, give, marks }
+import ./playing {
+  Silence, bag, choose, converts, countdown, dress_the_duke, enter, fidget, give, marks,
+}
+import ./speaker { Speaker }
 
-with test_tabs
+with test_tabs, Speaker = Silence {}
 
 test "undo takes back a move, with its round of imitation" {
   tab = open_tab("/")

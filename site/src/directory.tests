@@ -1,7 +1,8 @@
 import test_tabs { BrowserTab, css, open_tab }
-import ./playing { bag, choose, countdown, dress_the_duke, enter, fidget, give }
+import ./playing { Silence, bag, choose, countdown, dress_the_duke, enter, fidget, give }
+import ./speaker { Speaker }
 
-with test_tabs
+with test_tabs, Speaker = Silence {}
 
 // The total of crowns, and then what's said of the first two rooms.
 fn scores(tab: BrowserTab) -> List<Text> {

@@ -1,7 +1,8 @@
 import test_tabs { BrowserTab, css, open_tab, wait }
-import ./playing { converts, countdown }
+import ./playing { Silence, converts, countdown }
+import ./speaker { Speaker }
 
-with test_tabs
+with test_tabs, Speaker = Silence {}
 
 // Trades with the Duke, and doesn't wait for the round.
 fn hurry(tab: BrowserTab, garment: Str) {

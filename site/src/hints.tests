@@ -1,8 +1,9 @@
 import test_tabs { BrowserTab, css, open_tab, wait }
 import ./palace { rooms }
-import ./playing { choose, fidget, marks, status }
+import ./playing { Silence, choose, fidget, marks, status }
+import ./speaker { Speaker }
 
-with test_tabs
+with test_tabs, Speaker = Silence {}
 
 fn ask(tab: BrowserTab) -> Text {
   tab.click("Hint")

@@ -1,7 +1,8 @@
 import test_tabs { BrowserTab, css, open_blank_tab, open_tab }
-import ./playing { bag, choose, converts, countdown, give }
+import ./playing { Silence, bag, choose, converts, countdown, give }
+import ./speaker { Speaker }
 
-with test_tabs
+with test_tabs, Speaker = Silence {}
 
 // The guests whose bubbles hold a hat of this style.
 fn thinking_of(tab: BrowserTab, style: Str) -> Text {

@@ -1,6 +1,14 @@
 // Steps that the page tests share.
 import test_tabs { BrowserTab, css, wait }
 import ./garments { Slot }
+import ./speaker { Speaker }
+
+// With the real speaker, any test that makes a move would need Chromium.
+pub data Silence {}
+
+pub Silence is Speaker {
+  fn ring(self, _pitch: Int, _delay: F64) {}
+}
 
 // Clicks a seat, and lets the round play out.
 pub fn choose(tab: BrowserTab, mark: Str) {

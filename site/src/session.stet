@@ -8,6 +8,7 @@ import ./garments { Garment }
 import ./hall { Hall, Move }
 import ./palace { rooms }
 import ./progress { Progress }
+import ./sound
 import ./turn { Imitation, Turn, imitations_in, turn_of }
 import ./wording { garment_name, refusal, report, whisper }
 
@@ -110,6 +111,7 @@ fn play(move: Move) {
   @history.record(before)
   forget_turn()
   sweep(if turn.imitations.is_empty() { trade_time } else { sweep_time })
+  sound.accompany(turn, @game.outcome())
   @last_turn = turn
   if @game.outcome() == :won { record_win() }
 }

@@ -1,7 +1,8 @@
 import test_tabs { css, open_tab, wait }
-import ./playing { bag, choose, converts, countdown, give, marks, status }
+import ./playing { Silence, bag, choose, converts, countdown, give, marks, status }
+import ./speaker { Speaker }
 
-with test_tabs
+with test_tabs, Speaker = Silence {}
 
 test "a trade dresses a neighbor, fills the bag, and is copied by those who see two alike" {
   tab = open_tab("/")

@@ -1,7 +1,8 @@
 import test_tabs { css, open_tab }
-import ./playing { choose, countdown, dress_the_duke, fidget, give }
+import ./playing { Silence, choose, countdown, dress_the_duke, fidget, give }
+import ./speaker { Speaker }
 
-with test_tabs
+with test_tabs, Speaker = Silence {}
 
 test "the monarch comes one window nearer with each move, and not with a slip" {
   tab = open_tab("/")
