@@ -59,8 +59,10 @@ test "choosing the room that you're in keeps the game, and another room drops wh
   expect countdown(tab)[1] == "1 made, par 4"
   enter(tab, 12)
   tab.click("Slippers")
-  tab.hover(css("[data-mark=L]"))
   enter(tab, 2)
+
+  // A real pointer may have come to rest on a seat when the dialog closed.
+  tab.hover(css("h1"))
   expect tab.count(css(".pocket[aria-pressed=true]")) == 0 and tab.is_visible("Reading the room")
 }
 

@@ -67,3 +67,10 @@ test "a tap inspects a guest, and picking a garment afterward doesn't dress them
   tab.tap("Nightcap")
   expect converts(tab, :hat) == ""
 }
+
+test "picking by key keeps the preview of the guest under the pointer" {
+  tab = open_tab("/")
+  tab.hover(css("[data-mark=D]"))
+  tab.press("1")
+  expect thinking_of(tab, "bedtime") == "AC"
+}

@@ -78,7 +78,7 @@ pub live status: Text = if @remark is some(remark) {
 pub fn pick(chosen: Int) {
   if not @is_playing { return }
   @pocket = if @pocket == some(chosen) { none } else { chosen }
-  (@pointed, @remark) = (none, none)
+  @remark = none
 }
 
 pub fn put_back() { (@pocket, @remark) = (none, none) }
@@ -90,6 +90,8 @@ pub fn move_at(seat: Int) -> Move? {
 }
 
 pub fn point_at(seat: Int) { @pointed = seat }
+
+pub fn stop_pointing() { @pointed = none }
 
 pub fn point_away_from(seat: Int) {
   if @pointed == some(seat) { @pointed = none }
@@ -139,6 +141,7 @@ pub action ask_footman() {
 
 pub fn enter(index: Int) {
   @room_index = index
+  stop_pointing()
   restart()
   @saved.change(it => it.last_room = rooms[index].name)
 }
@@ -156,5 +159,5 @@ pub fn restart() {
 // Drops everything that was about the hall as it used to be.
 fn forget_turn() {
   ask_footman.stop()
-  (@last_turn, @pocket, @pointed, @hint, @remark) = (none, none, none, none, none)
+  (@last_turn, @pocket, @hint, @remark) = (none, none, none, none)
 }

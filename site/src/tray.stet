@@ -6,29 +6,36 @@ import ./wardrobe { GarmentIcon }
 import ./wording { capitalized, garment_name }
 
 pub view Tray(on.finish) {
-  if not session.has_verdict {
-    <div class="tray">
-      <Bag/>
-      <p class="remarks" role="status">{session.status}</p>
-      <div class="controls">
+  // A finger never leaves a seat as a mouse does, so a touch here stands in for that.
+  <div on.pointerdown={session.stop_pointing()}>
+    if session.has_verdict {
+      <Verdict>
         <SecondThoughts/>
-        <button on.click={session.ask_footman()}><Icon name={icons.concierge_bell}/>"Hint"</button>
-      </div>
-    </div>
-  } else {
-    <Verdict>
-      <SecondThoughts/>
-      if session.game.outcome() == :won {
-        if session.has_next_room {
-          <button class="primary" autofocus on.click={session.enter(session.room_index + 1)}>
-            "Next room"
-            <Icon name={icons.arrow_right}/>
+        if session.game.outcome() == :won { <Onward on.finish={on.finish()}/> }
+      </Verdict>
+    } else {
+      <div class="tray">
+        <Bag/>
+        <p class="remarks" role="status">{session.status}</p>
+        <div class="controls">
+          <SecondThoughts/>
+          <button on.click={session.ask_footman()}>
+            <Icon name={icons.concierge_bell}/>"Hint"
           </button>
-        } else {
-          <button class="primary" autofocus on.click={on.finish()}>"Count your crowns"</button>
-        }
-      }
-    </Verdict>
+        </div>
+      </div>
+    }
+  </div>
+}
+
+view Onward(on.finish) {
+  if session.has_next_room {
+    <button class="primary" autofocus on.click={session.enter(session.room_index + 1)}>
+      "Next room"
+      <Icon name={icons.arrow_right}/>
+    </button>
+  } else {
+    <button class="primary" autofocus on.click={on.finish()}>"Count your crowns"</button>
   }
 }
 
