@@ -2,7 +2,7 @@
   display: grid;
   grid-template: auto minmax(0, 1fr) / minmax(0, 1fr);
   height: 100dvh;
-  min-height: 40rem;
+  min-height: 36rem;
   max-width: 100rem;
   margin: auto;
   padding: 0 1rem 1rem;
@@ -64,11 +64,12 @@ aside {
 
 aside :global(h3) { margin: 0; font-size: 1.05rem }
 
-@media (max-width: 54rem) {
+@media (max-width: 54rem), (orientation: portrait) {
   .palace { height: auto; min-height: 0; padding: 0 }
   header { padding: 0 0.5rem 0 0.9rem }
   h1 { font-size: 1.15rem }
   main { grid-template: "introduction" "stage" "notes" / minmax(0, 1fr); border-radius: 0 }
+  aside { grid-template-columns: repeat(auto-fit, minmax(17rem, 1fr)); align-items: start; gap: 0.9rem 2rem }
   .stage { border: none }
   .introduction { gap: 0.35rem; padding: 0.75rem 0.9rem }
   h2 { font-size: 1.25rem }

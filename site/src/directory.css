@@ -28,7 +28,6 @@ strong { font: 700 0.95rem / 1.15 var(--font-heading) }
 
 .sketch { width: 100%; height: 3rem }
 .sketch circle { fill: #dccdb0 }
-.sketch [data-style="bedtime"] { fill: var(--bedtime) }
 .sketch [data-style="noble"] { fill: var(--noble) }
 .sketch [data-style="military"] { fill: var(--military) }
 .sketch [data-style="dandy"] { fill: var(--dandy) }

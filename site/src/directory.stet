@@ -1,6 +1,7 @@
 // The list of rooms, with the crowns that you've won in each.
 import icons { Icon }
 import widgets/dialog
+import ./garments { Attire, Style }
 import ./geometry { extent, feet_at }
 import ./hall { Hall }
 import ./monarch { Crowns }
@@ -43,14 +44,23 @@ pub view Directory(on.close) {
   </dialog.Dialog>
 }
 
-// A seating plan in miniature, with a dot in the color of each outfit.
+// A seating plan in miniature, with a dot in the color of each guest's finery.
 view Sketch(hall: Hall) {
   corner = extent(hall)
 
   <svg class="sketch" viewBox="0 30 {corner.x} {corner.y}" aria-hidden="true">
     for i, seat in hall.seats key i {
       feet = feet_at(seat.place)
-      <circle cx={feet.x} cy={feet.y - 30.0} r="62" data-style={seat.guest?.attire.outfit.name}/>
+      <circle
+        cx={feet.x}
+        cy={feet.y - 30.0}
+        r="62"
+        data-style={seat.guest.map(guest => finery(guest.attire).name)}
+      />
     }
   </svg>
+}
+
+fn finery(attire: Attire) -> Style {
+  if attire.outfit == :bedtime { attire.hat } else { attire.outfit }
 }

@@ -40,6 +40,13 @@ svg {
   50% { rotate: 3deg; translate: 0 0 }
 }
 
-@media (max-width: 54rem) {
-  svg { position: static; display: block; width: 100%; height: auto; max-height: min(30rem, 85dvh); padding: 0.5rem 0.25rem }
+@media (max-width: 54rem), (orientation: portrait) {
+  svg {
+    position: static;
+    display: block;
+    width: 100%;
+    height: auto;
+    max-height: max(18rem, 42dvh);
+    margin: 0.25rem 0 1rem;
+  }
 }

@@ -1,5 +1,6 @@
 .help { width: min(35rem, 100% - 1.5rem); max-width: none; background: var(--parchment) }
-.help > * { margin: 0 }
+.help > * { margin: 0; color: var(--ink) }
+.help > .primary { color: white }
 .help[open] { display: grid; gap: 0.6rem }
 h2 { font-size: 1.6rem; outline: none }
 h3 { font-size: 1.1rem }

@@ -45,7 +45,7 @@ view Legend() {
   <ul class="legend">
     <li>
       <svg viewBox="0 0 40 20" aria-hidden="true"><path d="M3 10H36M29 4L36 10L29 16"/></svg>
-      "Guests copy any garment that's worn by more than half of the people they point at."
+      "Guests copy any garment that's worn by more than half of the people their arrows point to."
     </li>
     <li>
       <span class="thought"><GarmentIcon garment={pajamas.garment(:hat)}/></span>

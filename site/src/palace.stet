@@ -24,8 +24,8 @@ pub const rooms: List<Room> = [
 
 const cloakroom = Room {
   name: "The Cloakroom",
-  story: "The invitation said “evening dress”, and you have thought of little else since you walked in.",
-  tip: "Everyone here watches the Duke, and two of them watch you too. Give him all three spares.",
+  story: "You have come to a coronation in your pajamas. It's too late to change, so everyone else will have to.",
+  tip: "Everyone here watches the Duke, and two of them watch you too. Give him all three spares, then change seat while it sinks in.",
   par: 4,
   hall: lay_out(
     [

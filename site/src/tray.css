@@ -15,6 +15,7 @@
   justify-content: center;
   gap: 0.35rem;
   min-width: 7.5rem;
+  max-width: 100%;
   padding: 0.5rem;
   border-radius: 0.9rem;
   background: #7a4630;
@@ -36,11 +37,13 @@
 }
 
 .pocket {
-  --icon-size: 3.3rem;
+  --icon-size: min(3.3rem, 13vw);
   display: grid;
   justify-items: center;
   align-content: start;
+  flex: 0 1 auto;
   width: 4.4rem;
+  min-width: 0;
   height: 4.7rem;
   padding: 0.15rem 0;
   border-radius: 0.55rem;
@@ -64,7 +67,7 @@
 .remarks { flex: 1; margin: 0; font-size: 0.95rem; line-height: 1.35 }
 .controls { display: flex; gap: 0.4rem }
 
-@media (max-width: 70rem) {
+@media (max-width: 76rem) {
   .tray { flex-wrap: wrap; justify-content: center }
   .remarks { flex-basis: 100%; order: 1; min-height: 2.7em; text-align: center }
 }
