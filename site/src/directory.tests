@@ -58,7 +58,7 @@ test "choosing the room that you're in keeps the game, and another room drops wh
   enter(tab, 1)
   expect countdown(tab)[1] == "1 made, par 4"
   enter(tab, 12)
-  tab.click("Slippers")
+  tab.click("Pajamas")
   enter(tab, 2)
 
   // A real pointer may have come to rest on a seat when the dialog closed.

@@ -275,22 +275,22 @@ const banquet = Room {
   par: 8,
   hall: lay_out(
     [
-      " 1 A 2 B",
-      "3 C D E F",
-      " G H I J",
+      " A B 1 C",
+      "D E F G H",
+      " I 2 3 J",
     ],
-    '3',
+    '2',
     [
-      invite('A', :noble, :dandy, :military, "2CD"),
-      invite('B', :noble, :military, :noble, "2EF"),
-      invite('C', :noble, :dandy, :dandy, "3AH"),
-      invite('D', :noble, :noble, :noble, "AEH"),
-      invite('E', :noble, :military, :noble, "2BD"),
-      invite('F', :noble, :military, :noble, "BE"),
-      invite('G', :noble, :noble, :military, "3CH"),
-      invite('H', :noble, :noble, :noble, "CDG"),
-      invite('I', :noble, :noble, :noble, "DEH"),
-      invite('J', :noble, :military, :noble, "EI"),
+      invite('A', :noble, :noble, :dandy, "BE"),
+      invite('B', :noble, :noble, :dandy, "1AF"),
+      invite('C', :dandy, :dandy, :military, "1GH"),
+      invite('D', :military, :military, :noble, "AI"),
+      invite('E', :military, :military, :noble, "FI"),
+      invite('F', :noble, :noble, :noble, "1BE"),
+      invite('G', :dandy, :dandy, :dandy, "1FH"),
+      invite('H', :dandy, :dandy, :military, "CG"),
+      invite('I', :military, :military, :noble, "2DE"),
+      invite('J', :dandy, :dandy, :military, "GH"),
     ],
     [nightcap, spare_pajamas, slippers],
   ),
@@ -299,29 +299,29 @@ const banquet = Room {
 const throne = Room {
   name: "The Throne Room",
   story: "This is it. The trumpeters are wetting their lips, and the crown is on its cushion.",
-  tip: "Win over one side of the room, and then carry the fashion across to the other.",
+  tip: "Start the fashions in the middle of the room, then go and help them along at the far end.",
   par: 9,
   hall: lay_out(
     [
-      "A B C 1 D",
-      " E 2 F G H",
+      "A B C D 1",
+      " E F G H 2",
       "I J 3 K L",
     ],
-    '1',
+    '2',
     [
-      invite('A', :dandy, :noble, :noble, "BE"),
-      invite('B', :dandy, :noble, :noble, "2CE"),
-      invite('C', :dandy, :noble, :military, "2BF"),
-      invite('D', :dandy, :noble, :military, "1GH"),
-      invite('E', :dandy, :noble, :noble, "ABJ"),
-      invite('F', :dandy, :noble, :military, "2CK"),
-      invite('G', :dandy, :noble, :military, "1FL"),
-      invite('H', :dandy, :noble, :military, "DGL"),
-      invite('I', :dandy, :military, :dandy, "EJ"),
-      invite('J', :dandy, :dandy, :dandy, "2EI"),
-      invite('K', :dandy, :noble, :military, "3GL"),
-      invite('L', :dandy, :noble, :military, "GH"),
+      invite('A', :military, :dandy, :military, "BE"),
+      invite('B', :military, :dandy, :dandy, "CE"),
+      invite('C', :military, :dandy, :dandy, "DF"),
+      invite('D', :noble, :dandy, :noble, "1CG"),
+      invite('E', :dandy, :noble, :military, "AFJ"),
+      invite('F', :dandy, :noble, :military, "3GJ"),
+      invite('G', :noble, :military, :noble, "DFH"),
+      invite('H', :noble, :military, :noble, "DG"),
+      invite('I', :dandy, :noble, :military, "EJ"),
+      invite('J', :dandy, :noble, :military, "3EF"),
+      invite('K', :noble, :military, :noble, "GH"),
+      invite('L', :noble, :military, :noble, "2HK"),
     ],
-    [nightcap, nightcap, spare_pajamas, spare_pajamas, slippers],
+    [nightcap, nightcap, spare_pajamas, slippers, slippers],
   ),
 }
