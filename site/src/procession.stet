@@ -9,7 +9,7 @@ pub view Procession() {
   // There's no need to dawdle once you're ready.
   reached = if session.has_verdict { deadline } else { made }
 
-  <div class="wall" style.--hue={(265 + session.room_index * 47) % 360}>
+  <div class="wall" style.--hue={wallpaper_hue(session.room_index)}>
     <div class="arcade" style.--bays={deadline + 1} style.--reached={reached} aria-hidden="true">
       for bay in 0..deadline {
         <div class="window" class.passed={bay < made} class.par={bay == session.room.par}></div>
@@ -29,3 +29,6 @@ pub view Procession() {
     </p>
   </div>
 }
+
+// The hues run from green through blue to red, since the yellows look muddy when they're this dark.
+fn wallpaper_hue(room_index: Int) -> Int { 150 + (115 + room_index * 83) % 230 }

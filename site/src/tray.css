@@ -1,17 +1,18 @@
 .tray {
-  display: flex;
+  display: grid;
+  grid-template: "bag remarks" 1fr "bag controls" auto / auto minmax(0, 1fr);
   align-items: center;
-  gap: 0.75rem 1.1rem;
+  gap: 0.2rem 1.1rem;
   min-height: 7.25rem;
-  padding: 0.75rem 1rem;
+  padding: 0.5rem 1rem;
   background: var(--parchment);
   border-top: 1px solid #dcc9a4;
 }
 
 .bag {
+  grid-area: bag;
   position: relative;
   display: flex;
-  flex: none;
   justify-content: center;
   gap: 0.35rem;
   min-width: 7.5rem;
@@ -64,10 +65,10 @@
   box-shadow: 0 0 0 3px var(--bedtime);
 }
 
-.remarks { flex: 1; margin: 0; font-size: 0.95rem; line-height: 1.35 }
-.controls { display: flex; gap: 0.4rem }
+.remarks { grid-area: remarks; margin: 0; font-size: 0.95rem; line-height: 1.3 }
+.controls { grid-area: controls; display: flex; gap: 0.4rem }
 
-@media (max-width: 76rem) {
-  .tray { flex-wrap: wrap; justify-content: center }
-  .remarks { flex-basis: 100%; order: 1; min-height: 2.7em; text-align: center }
+@media (max-width: 44rem) {
+  .tray { grid-template: "bag" "controls" "remarks" / minmax(0, 1fr); justify-items: center; gap: 0.5rem }
+  .remarks { min-height: 2.6em; text-align: center }
 }

@@ -16,13 +16,13 @@
 h3 { font-size: 1.45rem; line-height: 1.15 }
 .quote { font: italic 1.05rem / 1.25 var(--font-heading) }
 .result { font-size: 0.875rem }
-.choices { display: flex; gap: 0.4rem }
+.choices { display: flex; flex-wrap: wrap; justify-content: end; gap: 0.4rem }
 
 @keyframes appear {
   from { opacity: 0 }
 }
 
-@media (max-width: 70rem) {
+@media (max-width: 44rem) {
   .verdict { flex-wrap: wrap; justify-content: center; padding-block: 0.75rem }
   .choices { flex-basis: 100%; justify-content: center }
 }

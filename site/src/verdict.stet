@@ -14,7 +14,7 @@ pub view Verdict(children: view()) {
     <div class="words" role="alert">
       if has_won {
         <h3>"Perfectly ordinary " <Crowns count={crowns}/></h3>
-        <p class="quote">{praise(crowns)}</p>
+        <p class="quote">{praise(crowns, not session.has_next_room)}</p>
         <p class="result">"You took {moves} moves, and par is {session.room.par}."</p>
       } else {
         <h3>"You have been noticed"</h3>
@@ -28,8 +28,9 @@ pub view Verdict(children: view()) {
   </div>
 }
 
-table praise(crowns: Int) -> Str {
-  3    => "“Good heavens, we are overdressed. Fetch our slippers.”"
-  2    => "“Nobody told us it was to be pajamas. One moment.”"
-  else => "“We could have sworn we saw a tailcoat. No matter.”"
+table praise(crowns: Int, is_last_room: Bool) -> Str {
+  _ | true  => "“We shall be crowned exactly as we are. Long may we snooze.”"
+  3 | false => "“Good heavens, we are overdressed. Fetch our slippers.”"
+  2 | false => "“Nobody told us it was to be pajamas. One moment.”"
+  _ | false => "“We could have sworn we saw a tailcoat. No matter.”"
 }
