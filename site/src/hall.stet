@@ -56,7 +56,19 @@ pub fn Hall.attire_at(self, seat: Int) -> Attire? {
 }
 
 pub fn Hall.seen_by(self, guest: Guest) -> List<Attire> {
+  // An empty chair is no part of a majority, and you're part of one like anybody else.
+  claim result.size == guest.watches.count(seat => seat == @your_seat or @guest(seat) is not none)
+  claim every garment: Garment {
+    result.count(attire => attire.garment(garment.slot) == garment)
+      == guest.watches.count(seat => is_worn_in(self, seat, garment))
+  }
+
   guest.watches.filter_map(seat => @attire_at(seat))
+}
+
+spec fn is_worn_in(hall: Hall, seat: Int, garment: Garment) -> Bool {
+  if seat == hall.your_seat { return garment.style == :bedtime }
+  hall.guest(seat) is some(guest) and guest.attire.garment(garment.slot) == garment
 }
 
 pub fn Hall.guest_count(self) -> Int { @seats.count(seat => seat.guest is not none) }
