@@ -27,6 +27,8 @@ test "a win leads to the next room, and a reload comes back to it" {
   tab.reload()
   expect tab.is_visible("Room 2 of 12") and countdown(tab)[1] == "0 made, par 3"
   expect scores(tab) == ["3 of 36 crowns", "Par 4, your best 4", "Par 3"]
+  tab.click("Room 2 of 12")
+  expect tab.count(css(".room:first-child .missed")) == 0 and tab.count(css(".room .missed")) == 33
 }
 
 test "a better game replaces a score, and a worse or lost one doesn't" {

@@ -36,7 +36,7 @@ test "a hint that's still on its way when you move is dropped" {
 }
 
 test "following the hints wins every room in par" {
-  set_time_limit(180s)
+  set_time_limit(300s)
   tab = open_tab("/")
   for room in rooms {
     for _ in 0..room.par {

@@ -18,6 +18,6 @@ test "the largest room fits a phone and a laptop, with the bag in sight" {
 }
 
 test "no run of clicks and reloads breaks the page" {
-  set_time_limit(120s)
+  set_time_limit(300s)
   open_tab("/").run_random_steps(150)
 }

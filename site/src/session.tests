@@ -9,6 +9,7 @@ test "a trade dresses a neighbor, fills the bag, and is copied by those who see 
   give(tab, "Nightcap", "D")
   expect converts(tab, :hat) == "ACD" and converts(tab, :outfit) == ""
   expect bag(tab) == ["Top hat", "Pajamas", "Slippers"]
+  expect tab.count(css(".pocket .dandy")) == 1 and tab.count(css(".pocket .bedtime")) == 2
   expect status(tab)
     == "You give the Duke your nightcap, and bag the top hat. 2 guests copy the nightcap."
 

@@ -12,6 +12,10 @@ test "the monarch comes one window nearer with each move, and not with a slip" {
   choose(tab, "D")
   expect countdown(tab) == ["The monarch arrives in 1 move", "6 made, par 4"]
   expect tab.count(css(".window.passed")) == 6
+  expect tab.attribute(css(".arcade"), "style") == "--bays: 8; --reached: 6;"
+
+  // The monarch starts at the first window, and so is at the fifth after four moves.
+  expect tab.count(css(".window:nth-child(5).par")) == 1
 }
 
 test "the tallies count the guests in each of your garments, and not you" {
