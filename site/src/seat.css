@@ -12,7 +12,7 @@
 .seat.hinted .target { fill: #ffd75e66; stroke: #c98a00; animation: beckon 0.8s infinite alternate }
 
 @keyframes beckon {
-  to { fill: #ffd75e22 }
+  to { opacity: 0.5 }
 }
 
 .name {
