@@ -64,7 +64,7 @@ aside {
 
 aside :global(h3) { margin: 0; font-size: 1.05rem }
 
-@media (max-width: 54rem), (orientation: portrait) {
+@media (max-width: 66rem), (orientation: portrait) {
   .palace { height: auto; min-height: 0; padding: 0 }
   header { padding: 0 0.5rem 0 0.9rem }
   h1 { font-size: 1.15rem }

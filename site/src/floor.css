@@ -40,7 +40,7 @@ svg {
   50% { rotate: 3deg; translate: 0 0 }
 }
 
-@media (max-width: 54rem), (orientation: portrait) {
+@media (max-width: 66rem), (orientation: portrait) {
   svg {
     position: static;
     display: block;

@@ -77,7 +77,7 @@
 
 .countdown.urgent { background: #9c1f35 }
 
-@media (max-width: 54rem), (max-height: 46rem), (orientation: portrait) {
+@media (max-width: 66rem), (max-height: 46rem), (orientation: portrait) {
   .wall { padding-top: 0.4rem }
   .arcade { height: 2.9rem }
 }

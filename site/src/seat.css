@@ -25,6 +25,6 @@
 .wood { fill: #dfbf7a }
 .velvet { fill: #b79ac4 }
 
-@media (max-width: 54rem), (orientation: portrait) {
+@media (max-width: 66rem), (orientation: portrait) {
   .name { font-size: 18px }
 }

@@ -66,7 +66,7 @@
 }
 
 .remarks { grid-area: remarks; margin: 0; font-size: 0.95rem; line-height: 1.3 }
-.controls { grid-area: controls; display: flex; gap: 0.4rem }
+.controls { grid-area: controls; display: flex; flex-wrap: wrap; gap: 0.4rem }
 
 @media (max-width: 44rem) {
   .tray { grid-template: "bag" "controls" "remarks" / minmax(0, 1fr); justify-items: center; gap: 0.5rem }
