@@ -1,5 +1,5 @@
 // One attempt at a hall: a move and then a round of imitation, until the monarch arrives.
-import ./hall { Hall, Move }
+import ./hall { Hall, Move, is_legal }
 
 pub type Outcome = playing | won | lost
 
@@ -11,7 +11,11 @@ pub type Game {
   claim @moves.size <= @deadline
 
 // The monarch arrives after `deadline` moves.
-pub fn Game.new(take hall: Hall, deadline: Size) -> Game { Game { hall, moves: [], deadline } }
+pub fn Game.new(take hall: Hall, deadline: Size) -> Game {
+  claim result.hall == hall and result.moves.is_empty() and result.deadline == deadline
+
+  Game { hall, moves: [], deadline }
+}
 
 pub fn Game.moves_left(self) -> Size { @deadline - @moves.size }
 
@@ -29,7 +33,7 @@ pub fn Game.allows(self, move: Move) -> Bool { @outcome() == :playing and @hall.
 // Returns false if the move is refused.
 pub fn Game.play(edit self, move: Move) -> Bool {
   spec before = old self
-  claim result == (before.outcome() == :playing and before.hall.allows(move))
+  claim result == (before.outcome() == :playing and is_legal(before.hall, move))
   claim if result {
     @hall == before.hall.after_move(move).after_imitation()
       and @moves == before.moves + [move]

@@ -22,6 +22,7 @@ pub type Hall {
 
 pub fn Hall.new(take seats: List<Seat>, your_seat: Int, take bag: List<Garment>) -> Hall {
   require 0 <= your_seat < seats.size and seats[your_seat].guest is none
+  claim result.seats == seats and result.your_seat == your_seat and result.bag == bag
 
   Hall { seats, your_seat, bag }
 }
@@ -33,12 +34,23 @@ pub fn Move.seat(self) -> Int {
 }
 
 pub fn Place.touches(self, other: Place) -> Bool {
+  claim result == are_neighbors(self, other)
+  claim result == are_neighbors(other, self)
+
   across = (Int(@column) - other.column).abs()
   along = (Int(@row) - other.row).abs()
   (across, along) is (2, 0) | (1, 1)
 }
 
+// A seat has six around it: two in its own row, two in the row before and two in the row behind.
+spec fn are_neighbors(a: Place, b: Place) -> Bool {
+  (right, down) = (Int(b.column) - a.column, Int(b.row) - a.row)
+  (right, down) is (-2, 0) | (2, 0) | (-1, -1) | (1, -1) | (-1, 1) | (1, 1)
+}
+
 pub fn Hall.guest(self, seat: Int) -> read Guest? {
+  claim result == @seats.get(seat)?.guest
+
   if 0 <= seat < @seats.size { @seats[seat].guest } else { none }
 }
 
@@ -93,11 +105,29 @@ pub fn Hall.is_ordinary(self) -> Bool {
 
 // Trading a garment for its twin isn't a move, or it would be a way to pass.
 pub fn Hall.allows(self, move: Move) -> Bool {
+  claim result == is_legal(self, move)
+
   match move {
     :sit(seat) => @is_free(seat)
     :trade(seat, garment) => {
       guest = @guest(seat) else return false
       @is_beside_you(seat) and @bag.has(garment) and guest.attire.garment(garment.slot) != garment
+    }
+  }
+}
+
+// You may take any empty chair, or give a neighbor anything in your bag that they aren't wearing.
+pub spec fn is_legal(hall: Hall, move: Move) -> Bool {
+  match move {
+    :sit(seat) => {
+      0 <= seat < hall.seats.size and seat != hall.your_seat and hall.seats[seat].guest is none
+    }
+    :trade(seat, garment) => {
+      0 <= seat < hall.seats.size
+        and hall.seats[seat].guest is some(guest)
+        and are_neighbors(hall.seats[hall.your_seat].place, hall.seats[seat].place)
+        and (any spare in hall.bag { spare == garment })
+        and guest.attire.style(garment.slot) != garment.style
     }
   }
 }
@@ -109,6 +139,9 @@ pub fn Hall.after_move(self, move: Move) -> Hall {
     :sit(seat) => result.your_seat == seat and result.seats == @seats and result.bag == @bag
     :trade(seat, garment) => is_trade(self, result, seat, garment)
   }
+
+  // No move is a way to pass.
+  claim result != self
 
   // A move never makes a garment or loses one.
   claim every garment: Garment {

@@ -4,20 +4,51 @@
 // works out how many trades each would need by itself, and gives up on a line of play as soon as
 // those add up to more than the moves that are left.
 import ./garments { Garment, Slot, Style, pajamas }
-import ./hall { Guest, Hall, Move, Seat }
+import ./hall { Guest, Hall, Move, Seat, is_legal }
 
 // More trades than any game has moves.
 const impossible = 1000
 
 // Every move that the hall allows, with the trades first.
 pub fn legal_moves(hall: Hall) -> List<Move> {
-  var moves = List<Move>()
-  for seat in 0..hall.seats.size {
-    for garment in Set.of(hall.bag) { moves.push(:trade(seat, garment)) }
+  claim every move in result { is_legal(hall, move) }
+
+  // The search overlooks nothing that a player could do.
+  claim every seat: Int {
+    if is_legal(hall, :sit(seat)) { result.has(:sit(seat)) }
   }
 
-  for seat in 0..hall.seats.size { moves.push(:sit(seat)) }
+  claim every seat: Int, garment: Garment {
+    if is_legal(hall, :trade(seat, garment)) { result.has(:trade(seat, garment)) }
+  }
+
+  spares = Set.of(hall.bag)
+  var moves = List<Move>()
+  for seat in 0..hall.seats.size {
+    invariant has_trades(moves, hall, seat)
+
+    for garment in spares {
+      invariant has_trades(moves, hall, seat)
+      invariant every spare in hall.bag { _rest.has(spare) or moves.has(:trade(seat, spare)) }
+
+      moves.push(:trade(seat, garment))
+    }
+  }
+
+  for seat in 0..hall.seats.size {
+    invariant has_trades(moves, hall, hall.seats.size)
+    invariant every done in 0..seat { moves.has(:sit(done)) }
+
+    moves.push(:sit(seat))
+  }
+
   moves.filter(move => hall.allows(move))
+}
+
+spec fn has_trades(moves: [Move], hall: Hall, seats: Int) -> Bool {
+  every seat in 0..seats {
+    every spare in hall.bag { moves.has(:trade(seat, spare)) }
+  }
 }
 
 // The halls that one slot can pass through, found as they're needed.
