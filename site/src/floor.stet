@@ -7,6 +7,7 @@ import ./geometry { extent, feet_at, is_at_right_edge, sightline }
 import ./hall { Hall }
 import ./seat { SeatButton }
 import ./session
+import ./turn { copied_by }
 
 pub view Floor() {
   hall = session.shown
@@ -49,7 +50,7 @@ view Sightlines(hall: Hall) {
 
 view Thoughts(hall: Hall) {
   for seat in 0..hall.seats.size {
-    garments = session.forecast.filter(it => it.seat == seat).map(it => it.garment)
+    garments = copied_by(session.forecast, seat)
     if garments.is_empty() { continue }
     feet = feet_at(hall.seats[seat].place)
     <g data-thinker="{hall.seats[seat].mark}" transform="translate({feet.x} {feet.y})">

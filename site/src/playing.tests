@@ -1,6 +1,7 @@
 // Steps that the page tests share.
 import test_tabs { BrowserTab, css, wait }
-import ./garments { Slot }
+import ./garments { Garment, Slot, Style }
+import ./hall { Hall, Move }
 import ./speaker { Speaker }
 
 // With the real speaker, any test that makes a move would need Chromium.
@@ -19,6 +20,40 @@ pub fn choose(tab: BrowserTab, mark: Str) {
 pub fn give(tab: BrowserTab, garment: Str, mark: Str) {
   tab.click(css(".pocket:nth-of-type({(bag(tab).find(garment) else panic("no {garment}")) + 1})"))
   choose(tab, mark)
+}
+
+// Picks what the move needs and points at its seat, which is returned for you to click.
+pub fn aim(tab: BrowserTab, hall: Hall, move: Move) -> Text {
+  if move is :trade(_, garment) {
+    tab.press("{(hall.bag.find(garment) else panic("that isn't in the bag")) + 1}")
+  }
+
+  seat = css("[data-mark='{hall.seats[move.seat()].mark}']")
+  tab.hover(css("h1"))
+  tab.hover(seat)
+  seat
+}
+
+pub data Worn { mark: Char, garment: Garment }
+
+// The garments that are drawn inside an element, which belongs to the guest with this mark.
+fn garments_in(tab: BrowserTab, selector: Str, mark: Char) -> List<Worn> {
+  Slot.all.filter_map(slot => {
+    target = css("{selector} [data-slot={slot.name}]")
+    if tab.count(target) == 0 { return none }
+    style = Style.from_name(try tab.attribute(target, "data-style")) else panic("no such style")
+    some(Worn { mark, garment: Garment { slot, style } })
+  })
+}
+
+// What each guest is drawn in, in the order of the plan.
+pub fn drawn(tab: BrowserTab, plan: Hall) -> List<Worn> {
+  plan.seats.flat_map(seat => garments_in(tab, "[data-mark='{seat.mark}']", seat.mark))
+}
+
+// What's in each guest's bubble, in the order of the alphabet.
+pub fn bubbles(tab: BrowserTab) -> List<Worn> {
+  "ABCDEFGHIJKL".bytes.flat_map(mark => garments_in(tab, "[data-thinker={Char(mark)}]", Char(mark)))
 }
 
 pub fn bag(tab: BrowserTab) -> List<Text> { tab.texts(css(".pocket")) }

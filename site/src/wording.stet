@@ -3,7 +3,7 @@ import ./advice { Advice }
 import ./cast { courtier }
 import ./garments { Attire, Garment, Slot, Style, fashion }
 import ./hall { Guest, Hall, Move }
-import ./turn { Imitation, Turn }
+import ./turn { Imitation, Turn, copy_counts }
 
 table name_of(slot: Slot, style: Style) -> Str {
   :hat    | :bedtime  => "nightcap"
@@ -91,10 +91,8 @@ pub fn report(turn: Turn) -> Text {
 
 fn reaction(imitations: [Imitation]) -> Text {
   if imitations.is_empty() { return "Nobody copies anything." }
-  copied = Set.of(imitations.map(it => it.garment))
   var parts = List<Text>()
-  for garment in copied {
-    count = imitations.count(it => it.garment == garment)
+  for garment, count in copy_counts(imitations) {
     guests = if parts.is_empty() { count.with_noun("guest", "guests") } else { "{count}" }
     verb = if count == 1 { "copies" } else { "copy" }
     parts.push("{guests} {verb} the {garment_name(garment)}")
