@@ -48,3 +48,19 @@ pub fn Game.play(edit self, move: Move) -> Bool {
   @moves.push(move)
   true
 }
+
+// Each move is legal when its turn comes, and you first look ordinary after the last of them.
+pub spec fn wins(hall: Hall, moves: [Move]) -> Bool {
+  first = moves.first() else return hall.is_ordinary()
+  not hall.is_ordinary()
+    and is_legal(hall, first)
+    and wins(hall.after_move(first).after_imitation(), moves[1..])
+}
+
+// A game accepts every move of such a line, and is then won, so long as there's time for it.
+pub fn is_won_by(take game: Game, line: [Move]) -> Bool {
+  claim result == (wins(old game.hall, line) and line.size <= old game.moves_left())
+
+  first = line.first() else return game.outcome() == :won
+  game.play(first) and is_won_by(game, line[1..])
+}

@@ -3,6 +3,7 @@
 // Hats, outfits and shoes spread independently, and only compete for your moves. So the search
 // works out how many trades each would need by itself, and gives up on a line of play as soon as
 // those add up to more than the moves that are left.
+import ./game { wins }
 import ./garments { Garment, Slot, Style, pajamas }
 import ./hall { Guest, Hall, Move, Seat, is_legal }
 
@@ -68,6 +69,8 @@ pub fn Solver.new() -> Solver { Solver {} }
 
 // A shortest list of moves that ends with you looking ordinary, if there's one within `limit`.
 pub fn Solver.solve(edit self, hall: Hall, limit: Int) -> List<Move>? {
+  claim if result is some(moves) { wins(hall, moves) and moves.size <= limit }
+
   for length in 0..=limit {
     if @search(hall, length) is some(moves) { return moves }
   }
@@ -75,9 +78,11 @@ pub fn Solver.solve(edit self, hall: Hall, limit: Int) -> List<Move>? {
   none
 }
 
-fn Solver.search(edit self, hall: Hall, moves_left: Int) -> List<Move>? {
+fn Solver.search(edit self, hall: Hall, moves_left: Size) -> List<Move>? {
+  claim if result is some(moves) { wins(hall, moves) and moves.size <= moves_left }
+
   if hall.is_ordinary() { return some([]) }
-  if @least_trades(hall, moves_left) > moves_left { return none }
+  if moves_left == 0 or @least_trades(hall, moves_left) > moves_left { return none }
   position = (key_of(hall), moves_left)
   if @dead_ends.has(position) { return none }
 
