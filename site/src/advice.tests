@@ -1,5 +1,6 @@
 import random
 import ./helpers { nightcap, sit, small_hall, trade }
+import ./model { plain_par }
 import ./palace { rooms }
 import ./solver { legal_moves }
 
@@ -36,4 +37,44 @@ test "in every room, the advice leads from a muddle to a win" {
   }
 
   expect game.outcome() == :won
+}
+
+// Asks about the last of these games, each of which is one move on from the one before.
+fn expect_best_advice(games: [Game]) -> Advice {
+  game = games[games.size - 1]
+  advice = advise(games[0].hall, game)
+  fewest = plain_par(game.hall, game.moves_left())
+  match advice {
+    :play(_, moves_to_win) => expect fewest == some(moves_to_win)
+    :take_back(moves) => {
+      latest = games.find_last_where(it => plain_par(it.hall, it.moves_left()) is not none)
+      expect latest == some(games.size - 1 - moves) and fewest is none
+    }
+  }
+
+  advice
+}
+
+test "after a slip in any room, the advice is the quickest win or the least undoing" {
+  set_time_limit(300s)
+  var rng = random.new(1), given = List<Advice>()
+  for room in rooms {
+    var solver = Solver()
+    line = solver.solve(room.hall, room.par) else panic("{room.name} can't be won in its par")
+
+    // The model would take too long over a game that has more than seven moves left.
+    for good_moves in max(0, room.deadline() - 7)..line.size {
+      var game = room.new_game(), games: List<Game> = [room.new_game()]
+      while game.outcome() == :playing {
+        made = game.moves.size
+        if made > good_moves { given.push(expect_best_advice(games)) }
+        moves = legal_moves(game.hall)
+        expect game.play(if made < good_moves { line[made] } else { moves[rng.below(moves.size)] })
+        games.push(game)
+      }
+    }
+  }
+
+  expect given.count(it => it is :play(_, _)) >= 20
+  expect given.has(:take_back(1)) and given.has(:take_back(4))
 }

@@ -1,3 +1,4 @@
+import ./model { plain_par }
 import ./solver { Solver }
 
 test "each room can be won in its par, and no faster" {
@@ -8,6 +9,11 @@ test "each room can be won in its par, and no faster" {
   expect moves.size == room.par
   for move in moves { expect game.play(move) }
   expect game.outcome() == :won
+}
+
+test "a search of every move, which shares no code with the solver, finds the same pars" {
+  set_time_limit(300s)
+  for room in rooms { expect plain_par(room.hall, room.par) == some(Int(room.par)) }
 }
 
 test "nobody changes clothes until you interfere" {

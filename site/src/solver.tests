@@ -1,5 +1,7 @@
 import random
+import ./game { Game, is_won_by }
 import ./helpers { nightcap, small_hall, trade }
+import ./model { plain_par }
 import ./plan { invite, lay_out }
 
 test "the solver finds the shortest way, and none if there's no time for it" {
@@ -52,6 +54,7 @@ test "the solver agrees with a plain search of every move" {
     var hall = random_hall(seed), solver = Solver()
     found = solver.solve(hall, 5)
     expect found.map(moves => moves.size) == fewest_moves(hall, 5)
+    expect found.map(moves => moves.size) == plain_par(hall, 5)
     moves = found else continue
     for move in moves { hall = hall.after_move(move).after_imitation() }
     expect hall.is_ordinary()
@@ -60,4 +63,54 @@ test "the solver agrees with a plain search of every move" {
 
   // Both answers have to come up for the comparison to mean much.
   expect 5 <= won <= 35
+}
+
+// Six to ten guests, who each watch one to four seats nearby. Some slots are nearly won already,
+// and the bag may have twins, court garments, or nothing for a slot.
+fn crowded_hall(edit rng: random.Rng) -> Hall {
+  rows = [
+    [" 1 A B", "C D E 2", " F 3"],
+    [" A B C", "D E 1 F", " 2 G H"],
+    [" A B 1 C", "D E F G H", " I 2 3 J"],
+  ][rng.below(3)]
+  seats = lay_out(rows, '1', [], []).seats
+  share_converted = List.filled_by(3, _ => [0.0, 0.5, 0.8][rng.below(3)])
+  guests = seats.filter(seat => not seat.mark.is_digit()).map(seat => {
+    nearby = seats.filter(other => other.place.touches(seat.place)).map(other => "{other.mark}")
+    watches = rng.sample(nearby, min(1 + rng.below(4), nearby.size)).join("")
+    worn = share_converted.map(share => if rng.chance(share) {
+      Style.bedtime
+    } else {
+      Style.all[1 + rng.below(3)]
+    })
+
+    invite(seat.mark, worn[0], worn[1], worn[2], watches)
+  })
+
+  bag = List.filled_by(3 + rng.below(4), _ => {
+    Garment {
+      slot: Slot.all[rng.below(3)],
+      style: if rng.chance(0.7) { :bedtime } else { Style.all[1 + rng.below(3)] },
+    }
+  })
+
+  lay_out(rows, '1', guests, bag)
+}
+
+test "the solver agrees with the model on crowded halls, long games and mixed bags" {
+  set_time_limit(300s)
+  var rng = random.new(1), lengths = List<Int?>(), court_trades = 0
+  for _ in 0..200 {
+    hall = crowded_hall(edit rng)
+    var solver = Solver()
+    found = solver.solve(hall, 7)
+    expect found.map(moves => moves.size) == plain_par(hall, 7)
+    lengths.push(found.map(moves => moves.size))
+    moves = found else continue
+    expect is_won_by(Game(hall, 7), moves)
+    if moves.any(move => move is :trade(_, given) and given.style != :bedtime) { court_trades += 1 }
+  }
+
+  // Each kind of answer has to come up for the comparison to mean much.
+  expect lengths.has(none) and lengths.has(some(7)) and court_trades >= 5
 }
