@@ -92,7 +92,7 @@ const antechamber = Room {
 const gallery = Room {
   name: "The Portrait Gallery",
   story: "Forty ancestors look down from the walls, and not one of them is wearing a nightcap.",
-  tip: "A guest may drop your gift at once, but the others see it first. That can be enough.",
+  tip: "The Countess watches both camps, and a chair. Give each camp a nightcap, and win her over from that chair.",
   par: 3,
   hall: lay_out(
     [
@@ -115,7 +115,7 @@ const gallery = Room {
 const orangery = Room {
   name: "The Orangery",
   story: "No rumor of you has reached this far. They are all dressed to the teeth.",
-  tip: "Three fashions can travel at once. Start the slowest one first.",
+  tip: "Three fashions can travel at once, from one guest and in any order. Then help them along from both chairs.",
   par: 6,
   hall: lay_out(
     [
@@ -299,7 +299,7 @@ const banquet = Room {
 const throne = Room {
   name: "The Throne Room",
   story: "This is it. The trumpeters are wetting their lips, and the crown is on its cushion.",
-  tip: "Start the fashions in the middle of the room, then go and help them along at the far end.",
+  tip: "Start the fashions in the middle of the room, then come back and help them along from the chair in the corner.",
   par: 9,
   hall: lay_out(
     [
