@@ -16,6 +16,10 @@ test "a search of every move, which shares no code with the solver, finds the sa
   for room in rooms { expect plain_par(room.hall, room.par) == some(Int(room.par)) }
 }
 
+test "no two rooms have one name, or they would share a score" {
+  expect Set.of(rooms.map(room => room.name)).size == rooms.size
+}
+
 test "nobody changes clothes until you interfere" {
   hall = rooms[each(0..rooms.size)].hall
   expect hall.after_imitation() == hall

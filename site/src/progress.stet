@@ -15,6 +15,10 @@ pub fn Progress.record_win(edit self, room: Str, moves: Int) {
     @fewest_moves.get(name) is some(now) and now <= best
   }
 
+  // No other room gains, loses or changes a score, and you haven't left this one.
+  claim every other: Text { other == room or @fewest_moves.get(other) == old @fewest_moves.get(other) }
+  claim @last_room == old @last_room
+
   @fewest_moves[room] = min(moves, @fewest_moves.get(room) else moves)
 }
 

@@ -12,8 +12,17 @@ pub data Room { name: Text, story: Text, tip: Text, par: u8, hall: Hall }
 
 pub fn Room.deadline(self) -> Size { Int(@par) + spare_moves }
 
-pub fn Room.new_game(self) -> Game { Game(@hall, @deadline()) }
+pub fn Room.new_game(self) -> Game {
+  // The monarch arrives three moves after par.
+  claim result.hall == @hall and result.moves.is_empty() and result.deadline == @par + 3
+
+  Game(@hall, @deadline())
+}
 
 pub fn Room.crowns_for(self, moves: Int) -> Int {
+  claim if moves == @par { result == 3 }
+  claim if moves == @par + 1 { result == 2 }
+  claim if moves > @par + 1 { result == 1 }
+
   if moves <= @par { most_crowns } else if moves == Int(@par) + 1 { 2 } else { 1 }
 }
