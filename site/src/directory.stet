@@ -33,10 +33,10 @@ pub view Directory(on.close) {
         >
           <Sketch hall={room.hall}/>
           <strong>"{index + 1}. {room.name}"</strong>
-          <Crowns count={progress.crowns(index)}/>
+          <Crowns count={progress.crowns(room)}/>
           <small>
             "Par {room.par}"
-            if progress.fewest_moves.get(room.name) is some(best) { ", your best {best}" }
+            if progress.best(room) is some(best) { ", your best {best}" }
           </small>
         </button>
       }

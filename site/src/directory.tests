@@ -74,3 +74,27 @@ test "saved progress that makes no sense starts the palace afresh" {
   tab.reload()
   expect tab.is_visible("Room 1 of 12")
 }
+
+test "a saved best that no game could give is ignored, and a real win replaces it" {
+  tab = open_tab("/")
+  best = each(-5, 0, 3, 8)
+  saved = `{"fewest_moves":{"The Cloakroom":BEST,"The Grand Staircase":4}}`
+  tab.store(:local, "progress", saved.replace("BEST", "{best}"))
+  tab.reload()
+  expect scores(tab) == ["2 of 36 crowns", "Par 4", "Par 3, your best 4"]
+  fidget(tab, 2)
+  dress_the_duke(tab)
+  tab.reload()
+  expect scores(tab) == ["3 of 36 crowns", "Par 4, your best 6", "Par 3, your best 4"]
+}
+
+test "a win on the very last move is kept" {
+  tab = open_tab("/")
+  fidget(tab, 2)
+  for garment in ["Nightcap", "Pajamas"] { give(tab, garment, "D") }
+  give(tab, "Top hat", "A")
+  give(tab, "Slippers", "D")
+  choose(tab, "2")
+  tab.reload()
+  expect scores(tab) == ["1 of 36 crowns", "Par 4, your best 7", "Par 3"]
+}

@@ -19,6 +19,8 @@ pub fn Room.new_game(self) -> Game {
   Game(@hall, @deadline())
 }
 
+pub fn Room.is_possible_score(self, moves: Int) -> Bool { @par <= moves <= @deadline() }
+
 pub fn Room.crowns_for(self, moves: Int) -> Int {
   claim if moves == @par { result == 3 }
   claim if moves == @par + 1 { result == 2 }

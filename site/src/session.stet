@@ -15,7 +15,7 @@ import ./wording { garment_name, refusal, report, whisper }
 const trade_time = 450ms
 const sweep_time = 1s
 
-pub live saved = storage.slot("progress", Progress {})
+pub live saved = storage.slot("progress", Progress())
 
 pub var room_index: Int = @saved.value.last_room_index()
 pub live room = rooms[@room_index]
@@ -125,8 +125,8 @@ action sweep(time: Duration) {
 }
 
 fn record_win() {
-  (name, moves) = (copy @room.name, @game.moves.size)
-  @saved.change(it => it.record_win(name, moves))
+  (won, moves) = (copy @room, @game.moves.size)
+  @saved.change(it => it.record_win(won, moves))
 }
 
 // The search can take a while in a large room, so it runs in a worker.
