@@ -42,3 +42,26 @@ test "an undo or a restart in midair leaves nothing behind" {
   wait(2s)
   expect converts(tab, :hat) == "" and countdown(tab)[1] == "0 made, par 4"
 }
+
+test "a garment that's picked in midair is still held, and is previewed once the round is over" {
+  tab = open_tab("/")
+  hurry(tab, "Nightcap")
+  tab.press("3")
+  tab.hover(css("[data-mark=D]"))
+  expect converts(tab, :shoes) == "" and tab.count(css(".bubble")) == 0
+  wait(1100ms)
+  expect tab.texts(css(".pocket[aria-pressed=true]")) == ["Slippers"]
+  expect converts(tab, :shoes) == "D" and converts(tab, :hat) == "ACD"
+}
+
+test "a second move in midair starts from the end of the first round, and gets its own full time" {
+  tab = open_tab("/")
+  hurry(tab, "Nightcap")
+  wait(800ms)
+  hurry(tab, "Slippers")
+  wait(800ms)
+  expect converts(tab, :hat) == "ACD" and converts(tab, :shoes) == "D"
+  expect tab.count(css(".copied [data-route=DA] .bedtime")) == 1
+  wait(300ms)
+  expect converts(tab, :hat) == "ABCDE" and converts(tab, :shoes) == "ACD"
+}

@@ -1,0 +1,213 @@
+// Interrupts rounds in every way that a player can, and compares the page with a plain stack of
+// games.
+import random
+import test_tabs { BrowserTab, css, open_tab, wait }
+import ./advice { advise }
+import ./game { Game, Outcome }
+import ./garments { Garment, Slot }
+import ./hall { Hall, Move }
+import ./palace { rooms }
+import ./playing { Silence, aim, bag, enter }
+import ./solver { Solver, legal_moves }
+import ./speaker { Speaker }
+import ./turn { Turn, imitations_in, turn_of }
+import ./wording { capitalized, garment_name }
+
+with test_tabs, Speaker = Silence {}
+
+// `slip` is a click on a guest with nothing in your hand.
+type Step = good_move | any_move(Int) | slip | undo | restart | enter(Int) | reload | hint | pause
+
+// Three of these outlast a round with copies in it, and two outlast a round with none.
+const pause = 350ms
+
+type Hint = unasked | asked | heard
+
+// What the page should be showing.
+type Expected {
+  room: Int = 0,
+  games: List<Game> = [rooms[0].new_game()],
+  best: Map<Int, Int> = Map(),
+  in_the_air: Turn? = none,
+  pauses_left: Int = 0,
+  hint: Hint = :unasked,
+}
+
+fn Expected.game(self) -> read Game { @games[@games.size - 1] }
+
+fn Expected.go_back_to(edit self, games: Size) {
+  @games.truncate(games)
+  (@in_the_air, @hint) = (none, :unasked)
+}
+
+fn Expected.open(edit self, room: Int) {
+  (@room, @games) = (room, [rooms[room].new_game()])
+  @go_back_to(1)
+}
+
+fn Expected.play(edit self, tab: BrowserTab, move: Move) {
+  var game = copy @game()
+  tab.click(aim(tab, game.hall, move))
+  turn = turn_of(game.hall, move)
+  if not game.play(move) { return }
+  made = game.moves.size
+  if game.outcome() == :won { @best[@room] = min(made, @best.get(@room) else made) }
+  @games.push(game)
+  @pauses_left = if turn.imitations.is_empty() { 2 } else { 3 }
+  (@in_the_air, @hint) = (turn, :unasked)
+}
+
+fn Expected.take_step(edit self, tab: BrowserTab, step: Step) {
+  game = copy @game()
+  moves = legal_moves(game.hall)
+  match step {
+    :good_move => {
+      var solver = Solver()
+      @play(tab, solver.solve(game.hall, game.moves_left())?.first() else moves[0])
+    }
+    :any_move(choice) => @play(tab, moves[choice % moves.size])
+    :slip => tab.click(css("[data-mark=D]"))
+    :undo => {
+      tab.press("u")
+      if @games.size > 1 { @go_back_to(@games.size - 1) }
+    }
+    :restart => {
+      tab.press("r")
+      @go_back_to(1)
+    }
+    :enter(room) => {
+      enter(tab, room + 1)
+      if room != @room { @open(room) }
+    }
+    :reload => {
+      tab.reload()
+      @open(@room)
+    }
+    :hint => {
+      tab.press("h")
+      if game.outcome() == :playing and @hint == :unasked { @hint = :asked }
+    }
+    :pause => {
+      wait(pause)
+      @pauses_left -= 1
+      if @pauses_left <= 0 { @in_the_air = none }
+      if @hint == :asked { @hint = :heard }
+    }
+  }
+}
+
+// Whether the elements that match `kind` are just these. Two questions are quicker than dozens.
+fn has_exactly(tab: BrowserTab, kind: Str, selectors: [Text]) -> Bool {
+  tab.count(css(kind)) == selectors.size
+    and (selectors.is_empty() or tab.count(css(selectors.join(", "))) == selectors.size)
+}
+
+fn seat_selector(hall: Hall, seat: Int) -> Text { "[data-mark='{hall.seats[seat].mark}']" }
+
+fn garment_selector(garment: Garment) -> Text {
+  "[data-slot={garment.slot.name}][data-style={garment.style.name}]"
+}
+
+fn clothes_in(hall: Hall) -> List<Text> {
+  hall.seats.flat_map(seat => {
+    Slot.all.filter_map(
+      slot => "[data-mark='{seat.mark}'] {garment_selector((try seat.guest).attire.garment(slot))}"
+    )
+  })
+}
+
+fn thoughts_in(hall: Hall) -> List<Text> {
+  imitations_in(hall)
+    .map(it => "[data-thinker={hall.seats[it.seat].mark}] {garment_selector(it.garment)}")
+}
+
+fn Expected.check(self, tab: BrowserTab) {
+  (room, game) = (rooms[@room], @game())
+  hall = game.hall
+  is_over = game.outcome() != :playing and @in_the_air is none
+
+  // A seat that's pointed at would show a preview.
+  tab.hover(css("h1"))
+
+  // The move counts at once.
+  expect tab.texts(css("h2, .countdown span"))
+    == [room.name, "{game.moves.size} made, par {room.par}"]
+  expect tab.is_disabled("Undo") == game.moves.is_empty()
+  expect tab.count(css("{seat_selector(hall, hall.your_seat)}[aria-label^='You,']")) == 1
+  if not is_over {
+    expect bag(tab) == hall.bag.map(it => capitalized(garment_name(it)))
+  }
+
+  // The clothes, the bubbles and the verdict wait for the garments to land.
+  expect has_exactly(tab, ".seat .worn", clothes_in(@in_the_air?.midway else hall))
+  expect tab.count(css(".bagged .flight")) == Int(@in_the_air?.move is some(:trade(_, _)))
+  expect tab.count(css(".copied")) == (@in_the_air?.imitations.size else 0)
+  thoughts = if is_over or @in_the_air is not none { [] } else { thoughts_in(hall) }
+  expect has_exactly(tab, ".bubble .thought", thoughts)
+  verdict = if game.outcome() == :won { ".verdict.won" } else { ".verdict:not(.won)" }
+  expect has_exactly(tab, ".verdict", if is_over { [verdict] } else { [] })
+
+  if @hint == :heard and advise(room.hall, game) is :play(move, _) {
+    expect has_exactly(tab, ".seat.hinted", ["{seat_selector(hall, move.seat())}.hinted"])
+  } else if @hint != :asked {
+    expect tab.count(css(".hinted")) == 0
+  }
+}
+
+// Takes the steps, checking the page after each, and then the scores once everything has landed.
+fn Expected.follow(edit self, tab: BrowserTab, steps: [Step]) {
+  for step in steps {
+    @take_step(tab, step)
+    @check(tab)
+  }
+
+  for _ in 0..3 { @take_step(tab, :pause) }
+  @check(tab)
+  tab.click(css("header button", showing: "Room"))
+  expect tab.texts(css(".room small")) == List.filled_by(rooms.size, room => {
+    "Par {rooms[room].par}{@best.get(room).map(best => ", your best {best}") else ""}"
+  })
+}
+
+const interruptions: List<Step> = [
+  :good_move, :any_move(0), :slip, :undo, :restart, :enter(0), :enter(1), :reload, :hint, :pause,
+]
+
+// Makes some moves, which have to end in this outcome, and interrupts the last one's round.
+fn interrupt(move: Step, times: Int, outcome: Outcome, steps: [Step]) {
+  tab = open_tab("/")
+  var expected = Expected {}
+  for _ in 0..times { expected.take_step(tab, move) }
+  expect expected.game().outcome() == outcome and tab.count(css(".flight")) > 0
+  expected.follow(tab, steps)
+}
+
+test "anything can be done while a trade is being copied, and be followed by a move or an undo" {
+  set_time_limit(120s)
+  interrupt(:good_move, 2, :playing, [each(interruptions), each(Step.good_move, Step.undo)])
+}
+
+test "anything can be done while the winning round is in the air" {
+  set_time_limit(120s)
+  interrupt(:good_move, 4, :won, [each(interruptions), :good_move])
+}
+
+test "anything can be done while the losing round is in the air" {
+  set_time_limit(120s)
+  interrupt(:any_move(0), 7, :lost, [each(interruptions), :good_move])
+}
+
+test "the page follows a long run of hurried moves, undos, restarts and changes of room" {
+  set_time_limit(300s)
+  var rng = random.new(each(0..3)), expected = Expected {}
+  steps = List.filled_by(80, _ => match rng.below(10) {
+    0..=3 => Step.good_move
+    4 | 5 => :any_move(rng.below(100))
+    6 => :pause
+    7 => :enter([0, 1, 3, 6][rng.below(4)])
+    else => interruptions[rng.below(interruptions.size)]
+  })
+
+  expected.follow(open_tab("/"), steps)
+  expect not expected.best.is_empty()
+}
