@@ -74,6 +74,13 @@ pub live status: Text = if @remark is some(remark) {
   "Pick something from your bag to trade, or an empty chair to move to."
 }
 
+// Nothing outlasts the hall that it was about. These are checked after each event of every page
+// test.
+tested claim if @last_turn is some(turn) { turn.midway.after_imitation() == @game.hall }
+tested claim if @hinted is some(move) { @game.allows(move) }
+tested claim if @pointed is some(seat) { 0 <= seat < @game.hall.seats.size }
+tested claim @can_undo == not @game.moves.is_empty()
+
 // Picking a garment again puts it back.
 pub fn pick(chosen: Int) {
   if not @is_playing { return }
