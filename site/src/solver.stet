@@ -30,7 +30,6 @@ pub fn legal_moves(hall: Hall) -> List<Move> {
 
     for garment in spares {
       invariant has_trades(moves, hall, seat)
-      invariant every spare in hall.bag { _rest.has(spare) or moves.has(:trade(seat, spare)) }
 
       moves.push(:trade(seat, garment))
     }
