@@ -114,3 +114,28 @@ test "the solver agrees with the model on crowded halls, long games and mixed ba
   // Each kind of answer has to come up for the comparison to mean much.
   expect lengths.has(none) and lengths.has(some(7)) and court_trades >= 5
 }
+
+// If two halls shared a key, the solver could take one for a dead end because the other was.
+test "a key tells apart any two chairs, attires or bags, but not the order of a bag" {
+  garments = Slot.all.flat_map(slot => Style.all.map(style => Garment { slot, style }))
+  var keys = Set<Key>(), halls = 0
+  for chair in ['1', '2'] {
+    for hat in Style.all {
+      for outfit in Style.all {
+        for shoes in Style.all {
+          guests = [invite('A', hat, outfit, shoes, "B"), invite('B', :noble, :noble, :noble, "A")]
+          for i, first in garments {
+            for second in garments[i..] {
+              key = key_of(lay_out(["1 A B 2"], chair, guests, [first, second]))
+              expect key == key_of(lay_out(["1 A B 2"], chair, guests, [second, first]))
+              keys.add(key)
+              halls += 1
+            }
+          }
+        }
+      }
+    }
+  }
+
+  expect keys.size == halls
+}
