@@ -29,26 +29,53 @@ Where it's silent, this page decides:
 - You can't pass, so you can't trade a garment for its twin either.
 - Par is the fewest moves that can win a room. The monarch arrives three moves after that, and the last move can still win. Par earns three crowns, one move more earns two, and any other win earns one.
 - Every room is open from the start. A reload keeps your scores and your room, and starts that room again.
+- A saved best that no game could give, because it's below par or past the deadline, counts as no score. The other rooms keep theirs.
+- A move counts as soon as it's made, even if you act again while its garments are flying. A win is recorded then too, and undoing it doesn't take the score back.
 
 ## What's proved
 
-These hold for every hall, and not just the twelve:
+These hold for every hall, and not just the twelve. They're about the functions in the rules' files, whenever those return. No proof says what a view draws, or that the page calls them with the right values.
 
+Moves and rounds:
+
+- A hall allows a change to any empty chair, and a trade of anything in your bag with a guest in one of the six seats around yours, unless they're wearing its twin. It allows nothing else, and no move leaves it as it was.
+- A trade swaps one garment in your bag for one that a neighbor wears, and changes nothing else. A change of seat changes only your seat, and never to a guest's. No move makes a garment or loses one.
 - In a round, a guest puts on whatever more than half of the people in their watched seats were wearing before the round began, and changes nothing else. Nobody moves, and your bag is untouched.
 - Nobody copies a garment that they haven't seen, and once you look ordinary no round can spoil it.
-- A trade swaps one garment in your bag for one that a neighbor wears, and changes nothing else. A change of seat changes only your seat, and never to a guest's. No move makes a garment or loses one.
-- Each move that's played is followed by exactly one round. A refused move changes nothing, and no move is played after a win or past the deadline.
-- A game is won exactly when every guest is dressed like you, and is lost only when the moves have run out.
-- Recording a win never makes a best score worse.
+- A game plays every such move until it's won or the deadline comes, and none after that. Each is followed by exactly one round, and a refused move changes nothing.
+- A game is won exactly when every guest is dressed like you, and is lost only when the moves have run out. A room's game has three more moves than its par.
+
+Bubbles and reports:
+
+- The list behind the bubbles and the report has each garment that a round changes, once, and nothing else. A guest's bubble is given just their part of it, and the report is given the right count for each garment. Drawing the bubbles and wording the report are only tested.
+
+The solver and hints:
+
+- Any line that the solver gives is legal at every step and wins within its limit, and a game with that many moves left accepts it. The solver's list of moves leaves out no legal one. That it finds a line whenever there is one, and the shortest, is only tested.
+- A hinted move is allowed, and begins a win that takes as many moves as the hint says and ends in time.
+- A hint to undo leads back to the start of the room, or to a point from which there's time to win. That it was really too late, and that undoing less wouldn't do, is only tested.
+
+Scores:
+
+- A win in par earns three crowns, one move more earns two, and a slower one earns one. A room with no best earns none.
+- A room's best is its saved score if that's from par to the deadline, and otherwise it has none.
+- Recording a win leaves that room's best at the lesser of the win and its earlier best, whatever was saved. No other room's score is added, removed or changed.
 
 One hat, one outfit and one pair of shoes needs no proof, since the type `Attire` can hold nothing else.
 
+## What's checked as it runs
+
+A win that's about to be recorded is checked to be from par to the deadline. That could fail only if a room's par were wrong.
+
 ## What's only tested
 
-- Which seats are neighbors, and that the moves that should be allowed are.
-- That each room can be won in its par and no faster. The solver says so, and is compared with a plain search of every move on small random halls.
-- That hints lead to a win, and say how much to undo when it's too late.
-- All that the page shows and does: the drawings, arrows, bubbles, tallies, crowns, undo, keys and saving. Page tests read these back, and play all twelve rooms through.
+- **Pars.** Each room can be won in its par and no faster. The solver says so, and so does the model in model.tests, which tries every move and calls none of the game's code. Both take it that hats, outfits and shoes spread independently, so both are compared with a plain search of whole halls, on four guests and five moves.
+- **The solver finds the shortest win.** It's compared with the model on 200 random halls of six to ten guests, with mixed bags and up to seven moves.
+- **Hints are the best advice.** They're compared with the model after slips in all twelve rooms, where at most six moves are left. With more left, the tests only check that following them wins.
+- **Tips.** tips.tests holds each tip against every way of winning its room in par, or for the Cloakroom plays it out. A tip may not describe a slower win.
+- **All that the page shows and does:** the drawings, arrows, tallies, total of crowns, undo, keys and saving. Page tests read these back, and play all twelve rooms through. In every room, they compare the bubbles and the report with what the guests are then drawn in.
+- **Acting in midair.** Moves, undos, restarts, hints, reloads and changes of room are tried during an ordinary, a winning and a losing round, and in long random runs. The page is compared with a plain stack of games after each step.
+- **Nothing goes stale.** Four `tested claim`s in session.stet are checked after every event of a page test: the round on show, the hint, the seat that's pointed at and Undo all belong to the game in play.
 
 The look and the animation were checked from screenshots. The notes are counted by a test, but nobody has listened to them.
 
@@ -66,7 +93,7 @@ It's all in site/src, where a view's styles are in the .css file beside it.
 | app, floor, seat, bubble, flights, procession, tray, verdict, tallies, inspector, directory, help | The views |
 | wardrobe, figure, monarch | The drawings |
 
-To add a room, draw its plan in palace.stet and list it in `rooms`. The tests fail if its par is wrong, or if its guests would change clothes without you.
+To add a room, draw its plan in palace.stet and list it in `rooms`. The tests fail if its par is wrong, if its guests would change clothes without you, or until its tip has a test in tips.tests.
 
 The page uses Stet's look, icons, dialog, shortcuts and undo. It leaves out these parts:
 
