@@ -5,6 +5,9 @@
 .seat:focus-visible .target { stroke: var(--ink) }
 .rug { fill: #6b3f2a22; stroke-width: 3 }
 
+/* A browser drops a click if what was pressed is removed, as a garment may be at any time. */
+.occupant { pointer-events: none }
+
 /* These are the neighbors who would take what you're holding. */
 .guest.open .target { fill: #62a8ee2e }
 .guest.open .rug { fill: #cfe6fd; stroke: #2f7fd1 }

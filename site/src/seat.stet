@@ -33,13 +33,15 @@ pub view SeatButton(hall: Hall, seat: Int) {
   >
     <rect class="target" x="-58" y="-134" width="116" height="164" rx="22"/>
     <ellipse class="rug" cy="-2" rx="44" ry="13"/>
-    // A guest tries on what you're about to offer.
-    if session.outlook.guest(seat) is some(guest) {
-      <GuestFigure mark={mark} attire={guest.attire}/>
-    } else {
-      <Chair/>
-      if hall.is_free(seat) { <text class="name" y="22">"Chair {mark}"</text> }
-    }
+    <g class="occupant">
+      // A guest tries on what you're about to offer.
+      if session.outlook.guest(seat) is some(guest) {
+        <GuestFigure mark={mark} attire={guest.attire}/>
+      } else {
+        <Chair/>
+        if hall.is_free(seat) { <text class="name" y="22">"Chair {mark}"</text> }
+      }
+    </g>
   </g>
 }
 
