@@ -1,5 +1,5 @@
 import test_tabs { BrowserTab, css, open_blank_tab, open_tab }
-import ./playing { Silence, bag, choose, converts, countdown, give }
+import ./playing { Silence, bag, choose, converts, countdown, give, open_phone }
 import ./speaker { Speaker }
 
 with test_tabs, Speaker = Silence {}
@@ -66,6 +66,20 @@ test "a tap inspects a guest, and picking a garment afterward doesn't dress them
   expect tab.texts(css(".inspector h3")) == ["The Duke"]
   tab.tap("Nightcap")
   expect converts(tab, :hat) == ""
+}
+
+// Scrolls down by a finger that starts on this part of the page.
+fn swipe_up(tab: BrowserTab, part: Str) {
+  tab.finger_down(css(part), 20.0, 20.0)
+  tab.finger_move(css(part), 20.0, -200.0)
+  tab.finger_up()
+}
+
+test "on a phone, you can tap a guest and scroll down from the bag to read about them" {
+  tab = open_phone()
+  tab.tap(css("[data-mark=D]"))
+  swipe_up(tab, ".tray")
+  expect tab.texts(css(".inspector h3")) == ["The Duke"]
 }
 
 test "picking by key keeps the preview of the guest under the pointer" {

@@ -1,5 +1,5 @@
 // Steps that the page tests share.
-import test_tabs { BrowserTab, css, wait }
+import test_tabs { BrowserTab, css, open_blank_tab, wait }
 import ./garments { Garment, Slot, Style }
 import ./hall { Hall, Move }
 import ./speaker { Speaker }
@@ -9,6 +9,14 @@ pub data Silence {}
 
 pub Silence is Speaker {
   fn ring(self, _pitch: Int, _delay: F64) {}
+}
+
+pub fn open_phone() -> BrowserTab {
+  tab = open_blank_tab()
+  tab.add_touch_screen()
+  tab.resize(375, 700)
+  tab.visit("/")
+  tab
 }
 
 // Clicks a seat, and lets the round play out.

@@ -1,16 +1,8 @@
-import test_tabs { BrowserTab, css, open_blank_tab, open_tab, wait }
-import ./playing { Silence, bag, countdown }
+import test_tabs { BrowserTab, css, open_tab, wait }
+import ./playing { Silence, bag, countdown, open_phone }
 import ./speaker { Speaker }
 
 with test_tabs, Speaker = Silence {}
-
-fn open_phone() -> BrowserTab {
-  tab = open_blank_tab()
-  tab.add_touch_screen()
-  tab.resize(390, 800)
-  tab.visit("/")
-  tab
-}
 
 // These fractions of a seat's height are on a guest's hat, face, outfit, shoes and name.
 const heights = [0.2, 0.38, 0.6, 0.79, 0.92]
