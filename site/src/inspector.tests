@@ -82,6 +82,18 @@ test "on a phone, you can tap a guest and scroll down from the bag to read about
   expect tab.texts(css(".inspector h3")) == ["The Duke"]
 }
 
+test "scrolling by finger changes nothing on the page, wherever it starts" {
+  set_time_limit(120s)
+  part = each(".wall", "[data-mark=D]", "[data-mark='2']", ".pocket:nth-of-type(2)", ".tray")
+  tab = open_phone()
+  tab.tap("Nightcap")
+  tab.tap(css("[data-mark=B]"))
+  (before, top) = (tab.screen(), tab.bounding_box(css("h1")).y)
+  swipe_up(tab, part)
+  expect tab.bounding_box(css("h1")).y < top - 100.0
+  expect tab.screen() == before
+}
+
 test "picking by key keeps the preview of the guest under the pointer" {
   tab = open_tab("/")
   tab.hover(css("[data-mark=D]"))
