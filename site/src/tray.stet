@@ -6,8 +6,9 @@ import ./wardrobe { GarmentIcon }
 import ./wording { capitalized, garment_name }
 
 pub view Tray(on.finish) {
-  // A finger never leaves a seat as a mouse does, so a touch here stands in for that.
-  <div on.pointerdown={session.stop_pointing()}>
+  // A finger never leaves a seat as a mouse does, so a tap here stands in for that. A finger that
+  // scrolls the page sends no pointerup.
+  <div on.pointerup={session.stop_pointing()}>
     if session.has_verdict {
       <Verdict>
         <SecondThoughts/>
