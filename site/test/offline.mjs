@@ -1,0 +1,81 @@
+#!/usr/bin/env node
+// Loads the built site in Chromium, stops its server, and goes on playing. A page test can't show
+// this, since its workers never have to be fetched.
+import assert from "node:assert/strict";
+import { spawn } from "node:child_process";
+import { once } from "node:events";
+import { mkdtempSync, readFileSync, rmSync } from "node:fs";
+import { createServer } from "node:http";
+import { tmpdir } from "node:os";
+import { extname, join } from "node:path";
+import { setTimeout as sleep } from "node:timers/promises";
+
+const types = { ".html": "text/html", ".js": "text/javascript", ".css": "text/css" };
+const server = createServer((request, response) => {
+  const file = join(process.env.SITE, request.url === "/" ? "index.html" : request.url);
+  response.setHeader("content-type", types[extname(file)] ?? "image/svg+xml");
+  try {
+    response.end(readFileSync(file));
+  } catch {
+    response.writeHead(404).end();
+  }
+});
+await once(server.listen(0, "127.0.0.1"), "listening");
+
+const profile = mkdtempSync(join(tmpdir(), "pajamas-"));
+const chromium = spawn(
+  process.env.CHROME_PATH ?? "chromium",
+  ["--headless", "--no-sandbox", "--remote-debugging-pipe", `--user-data-dir=${profile}`],
+  { stdio: ["ignore", "ignore", "ignore", "pipe", "pipe"], timeout: 120_000 },
+);
+
+// The DevTools protocol, whose messages are JSON and end with a zero byte.
+const replies = [];
+let unread = "";
+chromium.stdio[4].setEncoding("utf8").on("data", (text) => {
+  const messages = (unread + text).split("\0");
+  unread = messages.pop();
+  for (const message of messages.map((it) => JSON.parse(it))) replies[message.id]?.(message.result);
+});
+
+function send(method, params, sessionId) {
+  return new Promise((resolve) => {
+    const id = replies.push(resolve) - 1;
+    chromium.stdio[3].write(JSON.stringify({ id, method, params, sessionId }) + "\0");
+  });
+}
+
+const url = `http://127.0.0.1:${server.address().port}/`;
+const { targetId } = await send("Target.createTarget", { url });
+const { sessionId } = await send("Target.attachToTarget", { targetId, flatten: true });
+
+// Evaluates an expression about the element that matches a selector, if there is one.
+async function ask(selector, question) {
+  const expression = `document.querySelector(${JSON.stringify(selector)})?.${question}`;
+  return (await send("Runtime.evaluate", { expression }, sessionId))?.result.value;
+}
+
+async function click(selector) {
+  const event = "new MouseEvent('click', { bubbles: true })";
+  assert.notEqual(await ask(selector, `dispatchEvent(${event})`), undefined, `no ${selector}`);
+}
+
+async function expectText(selector, pattern) {
+  const text = async () => (await ask(selector, "textContent")) ?? "";
+  for (let tries = 0; tries < 400 && !pattern.test(await text()); tries++) await sleep(50);
+  assert.match(await text(), pattern);
+}
+
+try {
+  await expectText("h2", /The Cloakroom/);
+  server.close();
+  server.closeAllConnections();
+
+  await click(".controls button:last-child");
+  await expectText(".remarks", /Give the Duke the nightcap\. You can win in 4 moves\./);
+} finally {
+  server.close();
+  send("Browser.close");
+  await once(chromium, "exit");
+  rmSync(profile, { recursive: true, force: true, maxRetries: 10 });
+}
