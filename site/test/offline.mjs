@@ -66,13 +66,38 @@ async function expectText(selector, pattern) {
   assert.match(await text(), pattern);
 }
 
+const [undo, restart, hint] = [1, 2, 3].map((place) => `.controls button:nth-child(${place})`);
+
 try {
   await expectText("h2", /The Cloakroom/);
   server.close();
   server.closeAllConnections();
 
-  await click(".controls button:last-child");
+  // Every control is used, so that nothing can come to need the server unnoticed.
+  await click("[aria-label='How to play']");
+  await expectText("dialog h2", /How to play/);
+  await click("dialog .primary");
+  await click("[aria-label=Sound]");
+
+  await click(hint);
   await expectText(".remarks", /Give the Duke the nightcap\. You can win in 4 moves\./);
+  for (const chair of "21212") await click(`[data-mark="${chair}"]`);
+  await click(hint);
+  await expectText(".remarks", /It can't be done from here\. Undo 3 moves\./);
+  await click(undo);
+  await expectText(".countdown", /4 made/);
+  await click(restart);
+
+  for (const pocket of "123") {
+    await click(`.pocket:nth-of-type(${pocket})`);
+    await click("[data-mark=D]");
+  }
+  await click("[data-mark='2']");
+  await expectText(".result", /You took 4 moves/);
+  await click(".verdict .primary");
+  await expectText("h2", /The Grand Staircase/);
+  await click("header button");
+  await expectText(".total", /^3 of 36 crowns/);
 } finally {
   server.close();
   send("Browser.close");
