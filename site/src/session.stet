@@ -136,14 +136,15 @@ fn record_win() {
   @saved.change(it => it.record_win(won, moves))
 }
 
-// The search can take a while in a large room, so it runs in a worker.
+// The search can take a while in a large room, so it runs in a worker. If the worker's script can't
+// be fetched, the page does the search itself.
 pub action ask_footman() {
   skip if running
 
   if not @is_playing { return }
   @remark = none
   (start, now) = (copy @room.hall, copy @game)
-  @hint = await worker.run(() => advise(start, now))
+  @hint = await worker.run(() => advise(start, now)) else advise(start, now)
 }
 
 pub fn enter(index: Int) {
