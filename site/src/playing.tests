@@ -8,7 +8,7 @@ import ./speaker { Speaker }
 pub data Silence {}
 
 pub Silence is Speaker {
-  fn ring(self, _pitch: Int, _delay: F64) {}
+  fn ring(self, _pitch: Int) {}
 }
 
 pub fn open_phone() -> BrowserTab {

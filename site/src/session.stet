@@ -167,5 +167,6 @@ pub fn restart() {
 // Drops everything that was about the hall as it used to be.
 fn forget_turn() {
   ask_footman.stop()
+  sound.hush()
   (@last_turn, @pocket, @hint, @remark) = (none, none, none, none)
 }

@@ -4,9 +4,9 @@ import browser
 const middle_c = 261.63
 const ringing_seconds = 0.8
 
-// A pitch is in semitones above middle C, and a delay is in seconds.
+// A pitch is in semitones above middle C.
 pub port Speaker {
-  ring(pitch: Int, delay: F64)
+  ring(pitch: Int)
 }
 
 pub data WebAudio {}
@@ -15,13 +15,13 @@ pub data WebAudio {}
 var audio: AudioContext? = none
 
 pub WebAudio is Speaker {
-  fn ring(self, pitch: Int, delay: F64) { strike(middle_c * (F64(pitch) / 12.0).exp2(), delay) }
+  fn ring(self, pitch: Int) { strike(middle_c * (F64(pitch) / 12.0).exp2()) }
 }
 
-fn strike(frequency: F64, delay: F64) {
+fn strike(frequency: F64) {
   if @audio is none and window.supports("AudioContext") { @audio = AudioContext() }
   context = @audio else return
-  start = context.current_time + delay
+  start = context.current_time
   tone = OscillatorNode(context, frequency: frequency, type: :triangle)
   volume = GainNode(context)
   volume.gain.set_value_at_time(0.09, start)
