@@ -54,6 +54,14 @@ test "two tabs keep their own games, and pool their crowns" {
   expect scores(second) == scores(first)
 }
 
+test "a reload keeps your room, though another tab has gone to another" {
+  (first, second) = (open_tab("/"), open_tab("/"))
+  enter(first, 3)
+  enter(second, 9)
+  first.reload()
+  expect first.texts(css("h2")) == ["The Antechamber"]
+}
+
 test "choosing the room that you're in keeps the game, and another room drops what you held" {
   tab = open_tab("/")
   give(tab, "Nightcap", "D")
