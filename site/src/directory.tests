@@ -1,3 +1,4 @@
+import random
 import test_tabs { BrowserTab, css, open_tab }
 import ./playing { Silence, bag, choose, countdown, dress_the_duke, enter, fidget, give }
 import ./speaker { Speaker }
@@ -60,6 +61,28 @@ test "a reload keeps your room, though another tab has gone to another" {
   enter(second, 9)
   first.reload()
   expect first.texts(css("h2")) == ["The Antechamber"]
+}
+
+test "each tab stays in its own room, and a new one opens in the room that was entered last" {
+  set_time_limit(120s)
+  var rng = random.new(each(0..3)), tabs: List<(BrowserTab, Int)> = [(open_tab("/"), 1)]
+  var latest = 1
+  for _ in 0..25 {
+    chosen = rng.below(tabs.size)
+    (tab, room) = copy tabs[chosen]
+    match rng.below(5) {
+      0 => tabs.push((open_tab("/"), latest))
+      1 | 2 => tab.reload()
+      else => {
+        // This is any room but its own.
+        latest = (room + rng.below(11)) % 12 + 1
+        enter(tab, latest)
+        tabs[chosen] = (tab, latest)
+      }
+    }
+
+    for (other, its_room) in tabs { expect other.is_visible("Room {its_room} of 12") }
+  }
 }
 
 test "choosing the room that you're in keeps the game, and another room drops what you held" {
