@@ -102,8 +102,9 @@ test "choosing the room that you're in keeps the game, and another room drops wh
 test "saved progress that makes no sense starts the palace afresh" {
   tab = open_tab("/")
   tab.store(:local, "progress", each("[1, 2", `{"last_room":"The Moat"}`))
+  tab.store(:session, "room", each("[1, 2", `"The Moat"`))
   tab.reload()
-  expect tab.is_visible("Room 1 of 12")
+  expect tab.is_visible("Room 1 of 12") and open_tab("/").is_visible("Room 1 of 12")
 }
 
 test "a saved best that no game could give is ignored, and a real win replaces it" {

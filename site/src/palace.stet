@@ -22,6 +22,9 @@ pub const rooms: List<Room> = [
   throne,
 ]
 
+// A room's place in `rooms`.
+pub fn room_named(name: Str) -> Int? { rooms.find_where(room => room.name == name) }
+
 const cloakroom = Room {
   name: "The Cloakroom",
   story: "You have come to a coronation in your pajamas. It's too late to change, so everyone else will have to.",

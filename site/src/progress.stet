@@ -46,7 +46,3 @@ pub fn Progress.crowns(self, room: Room) -> Int {
 }
 
 pub fn Progress.total_crowns(self) -> Int { rooms.sum(room => @crowns(room)) }
-
-pub fn Progress.last_room_index(self) -> Int {
-  rooms.find_where(room => room.name == @last_room) else 0
-}

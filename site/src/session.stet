@@ -6,7 +6,7 @@ import ./advice { Advice, advise }
 import ./game { Game }
 import ./garments { Garment }
 import ./hall { Hall, Move }
-import ./palace { rooms }
+import ./palace { room_named, rooms }
 import ./progress { Progress }
 import ./sound
 import ./turn { Imitation, Turn, imitations_in, turn_of }
@@ -17,7 +17,10 @@ const sweep_time = 1s
 
 pub live saved = storage.slot("progress", Progress())
 
-pub var room_index: Int = @saved.value.last_room_index()
+// Progress is shared by every tab, so each also keeps the name of its own room, for a reload.
+live tab_room = storage.slot("room", "", area: :session, shows_notice: false)
+
+pub var room_index: Int = room_named(@tab_room.value) else room_named(@saved.value.last_room) else 0
 pub live room = rooms[@room_index]
 pub live has_next_room = @room_index + 1 < rooms.size
 pub var game: Game = rooms[@room_index].new_game()
@@ -152,6 +155,12 @@ pub fn enter(index: Int) {
   stop_pointing()
   restart()
   @saved.change(it => it.last_room = rooms[index].name)
+}
+
+task keep_tab_room {
+  restart on @room_index
+
+  @tab_room.set(@room.name)
 }
 
 pub fn undo_move() {
