@@ -1,5 +1,5 @@
-import test_tabs { css, open_tab }
-import ./playing { Silence, enter, open_phone }
+import test_tabs { BrowserTab, css, open_tab }
+import ./playing { Silence, dress_the_duke, enter, open_phone }
 import ./speaker { Speaker }
 
 with test_tabs, Speaker = Silence {}
@@ -22,6 +22,30 @@ test "the sound button is on the screen of a small phone" {
   tab.resize(320, 568)
   box = tab.bounding_box("Sound")
   expect box.x + box.width <= 320.0
+}
+
+fn expect_to_fit(tab: BrowserTab, width: Int) {
+  for box in tab.bounding_boxes(css("button, .seat, dialog")) {
+    expect box.x >= 0.0 and box.x + box.width <= F64(width)
+  }
+
+  expect not tab.overflows_horizontally(css("html"))
+}
+
+test "no control on any screen runs off the side of a phone or a tablet" {
+  set_time_limit(120s)
+  width = each(320, 344, 360, 412, 720)
+  tab = open_phone()
+  tab.resize(width, 740)
+  dress_the_duke(tab)
+  expect_to_fit(tab, width)
+  enter(tab, 12)
+  expect_to_fit(tab, width)
+  for dialog in ["Room 12 of 12", "How to play"] {
+    tab.click(dialog)
+    expect_to_fit(tab, width)
+    tab.press("escape")
+  }
 }
 
 test "no run of clicks and reloads breaks the page" {
