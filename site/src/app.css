@@ -12,6 +12,8 @@
 
 header {
   display: flex;
+  flex-wrap: wrap;
+  justify-content: end;
   align-items: center;
   gap: 0.2rem;
   min-height: 3.5rem;
@@ -73,4 +75,8 @@ aside :global(h3) { margin: 0; font-size: 1.05rem }
   .stage { border: none }
   .introduction { gap: 0.35rem; padding: 0.75rem 0.9rem }
   h2 { font-size: 1.25rem }
+}
+
+@media (max-width: 22.4rem) {
+  h1 { flex-basis: 100%; padding-top: 0.6rem }
 }
