@@ -62,7 +62,7 @@ test "after a slip in any room, the advice is the quickest win or the least undo
     var solver = Solver()
     line = solver.solve(room.hall, room.par) else panic("{room.name} can't be won in its par")
 
-    // The model would take too long over a game that has more than seven moves left.
+    // The model would take too long over this many games if they had more than seven moves left.
     for good_moves in max(0, room.deadline() - 7)..line.size {
       var game = room.new_game(), games: List<Game> = [room.new_game()]
       while game.outcome() == :playing {
@@ -77,4 +77,14 @@ test "after a slip in any room, the advice is the quickest win or the least undo
 
   expect given.count(it => it is :play(_, _)) >= 20
   expect given.has(:take_back(1)) and given.has(:take_back(4))
+}
+
+test "after any first move in any room, the advice is the best there is" {
+  set_time_limit(300s)
+  room = rooms[each(0..rooms.size)]
+  for move in legal_moves(room.hall) {
+    var game = room.new_game()
+    expect game.play(move)
+    _ = expect_best_advice([room.new_game(), game])
+  }
 }
