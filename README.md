@@ -8,8 +8,18 @@ It's a page of HTML and SVG, written in Stet. Stet's pages are experimental, and
 
     stet run --watch    # serves it at http://127.0.0.1:8080
     stet test           # runs the tests, a few of them in Chromium
+    stet test --scripts # also plays the built site with its server stopped
     stet prove          # proves the claims
     stet release        # writes the site to site/dist
+
+## Questions for the owner
+
+SPEC.md doesn't settle these.
+
+- **Should a restart be undoable?** The R key, a change of room and a reload each drop the moves so far, without asking. Undo could bring them back, or the game could be saved.
+- **Should hints cost anything?** Following them earns all 36 crowns, and a win that's undone keeps its score.
+- **Should a finger get a preview?** A mouse or the keyboard shows a move's effect first, but a tap makes the move at once. A first tap could preview it, and a second make it.
+- **Should one unreadable score cost the others?** If saved progress is damaged, say by a score of 4.5, every room starts with no score and nothing is said. The old text is kept under "progress.unread". The page never writes such text itself.
 
 ## The rules
 
@@ -28,9 +38,11 @@ Where it's silent, this page decides:
 - A trade is a hat for a hat, and so on. What you get goes in your bag, and can be traded again.
 - You can't pass, so you can't trade a garment for its twin either.
 - Par is the fewest moves that can win a room. The monarch arrives three moves after that, and the last move can still win. Par earns three crowns, one move more earns two, and any other win earns one.
-- Every room is open from the start. A reload keeps your scores and your room, and starts that room again.
+- Every room is open from the start. A reload keeps your scores and your room, and starts that room again. Tabs share their scores, and a new one opens in the room that was entered last.
 - A saved best that no game could give, because it's below par or past the deadline, counts as no score. The other rooms keep theirs.
 - A move counts as soon as it's made, even if you act again while its garments are flying. A win is recorded then too, and undoing it doesn't take the score back.
+- A move's tune stops when you mute it, undo, restart, change room or move again.
+- Once the page has loaded, it needs no connection. Without one, it may pause while it works out a hint.
 
 ## What's proved
 
@@ -71,17 +83,19 @@ A win that's about to be recorded is checked to be from par to the deadline. Tha
 
 - **Pars.** Each room can be won in its par and no faster. The solver says so, and so does the model in model.tests, which tries every move and calls none of the game's code. Both take it that hats, outfits and shoes spread independently, so both are compared with a plain search of whole halls, on four guests and five moves.
 - **The solver finds the shortest win.** It's compared with the model on 200 random halls of six to ten guests, with mixed bags and up to seven moves.
-- **Hints are the best advice.** They're compared with the model after slips in all twelve rooms, where at most six moves are left. With more left, the tests only check that following them wins.
+- **Hints are the best advice.** They're compared with the model in all twelve rooms, after every first move, and after slips that leave at most six moves. In between, the tests only check that following them wins.
 - **Tips.** tips.tests holds each tip against every way of winning its room in par, or for the Cloakroom plays it out. A tip may not describe a slower win.
 - **All that the page shows and does:** the drawings, arrows, tallies, total of crowns, undo, keys and saving. Page tests read these back, and play all twelve rooms through. In every room, they compare the bubbles and the report with what the guests are then drawn in.
+- **Phones.** A room is won by tapping each part of a seat, scrolling changes nothing, and every control fits a screen that's 320 pixels wide. That's in Chromium's imitation of a touch screen, and not on a real phone.
+- **Playing offline.** site/test/offline.mjs loads the built site, stops its server and uses each control.
 - **Acting in midair.** Moves, undos, restarts, hints, reloads and changes of room are tried during an ordinary, a winning and a losing round, and in long random runs. The page is compared with a plain stack of games after each step.
 - **Nothing goes stale.** Four `tested claim`s in session.stet are checked after every event of a page test: the round on show, the hint, the seat that's pointed at and Undo all belong to the game in play.
 
-The look and the animation were checked from screenshots. The notes are counted by a test, but nobody has listened to them.
+The look and the animation were checked from screenshots. The notes are counted by tests, but nobody has listened to them.
 
 ## The code
 
-It's all in site/src, where a view's styles are in the .css file beside it.
+The page is all in site/src, where a view's styles are in the .css file beside it.
 
 | Files | What they have |
 |-|-|
