@@ -1,4 +1,4 @@
-import test_tabs { BrowserTab, css, open_tab }
+import test_tabs { BoundingBox, BrowserTab, css, open_tab }
 import ./playing { Silence, dress_the_duke, enter, open_phone }
 import ./speaker { Speaker }
 
@@ -46,6 +46,36 @@ test "no control on any screen runs off the side of a phone or a tablet" {
     expect_to_fit(tab, width)
     tab.press("escape")
   }
+}
+
+fn is_within(box: BoundingBox, frame: BoundingBox) -> Bool {
+  frame.x <= box.x
+    and box.x + box.width <= frame.x + frame.width
+    and frame.y <= box.y
+    and box.y + box.height <= frame.y + frame.height
+}
+
+// Each match is inside the window, and inside the parts of the page that would cut it off.
+fn expect_in_view(tab: BrowserTab, selector: Str, size: (Int, Int), frames: Str = "main") {
+  window = BoundingBox { x: 0.0, y: 0.0, width: F64(size.0), height: F64(size.1) }
+  boxes = tab.bounding_boxes(css(selector))
+  for frame in tab.bounding_boxes(css(frames)) + [window] {
+    for box in boxes { expect is_within(box, frame) }
+  }
+}
+
+test "an explanation's last line is in view in a window of 1280 by 600" {
+  (room, mark, last_line) = each(
+    (1, "C", "Watched by the Duke and the Earl."),
+    (12, "D", "Watched by the Countess, the General and the Herald."),
+  )
+
+  tab = open_tab("/")
+  tab.resize(1280, 600)
+  enter(tab, room)
+  tab.hover(css("[data-mark={mark}]"))
+  expect tab.texts(css(".inspector > :last-child")) == [last_line]
+  expect_in_view(tab, ".inspector > *", (1280, 600), frames: "main, aside")
 }
 
 test "no run of clicks and reloads breaks the page" {
