@@ -1,5 +1,6 @@
 import test_tabs { BoundingBox, BrowserTab, css, open_tab }
-import ./playing { Silence, dress_the_duke, enter, open_phone }
+import ./palace { rooms }
+import ./playing { Silence, dress_the_duke, enter, open_phone, run_out_of_time }
 import ./speaker { Speaker }
 
 with test_tabs, Speaker = Silence {}
@@ -76,6 +77,32 @@ test "an explanation's last line is in view in a window of 1280 by 600" {
   tab.hover(css("[data-mark={mark}]"))
   expect tab.texts(css(".inspector > :last-child")) == [last_line]
   expect_in_view(tab, ".inspector > *", (1280, 600), frames: "main, aside")
+}
+
+// These are the smallest window, the shortest with a taller wall, and the shortest that's upright.
+const desktops = [(1280, 600), (1280, 737), (1280, 1281)]
+
+test "from 1280 by 600 up, every seat's explanation is wholly in view, with the story and the tip" {
+  set_time_limit(300s)
+  size = each(desktops)
+  tab = open_tab("/")
+  tab.resize(size.0, size.1)
+  for index, room in rooms {
+    enter(tab, index + 1)
+    for is_lost in [false, true] {
+      // With a garment in hand, the neighbors' explanations are of a trade.
+      if is_lost { run_out_of_time(tab, room) } else { tab.press("1") }
+      for seat in room.hall.seats {
+        tab.hover(css("[data-mark='{seat.mark}']"))
+        expect tab.count(css(".inspector .audience")) == 1
+        expect_in_view(tab, ".inspector > *, .tally", size, frames: "main, aside")
+        expect_in_view(tab, ".story, .tip", size, frames: "main, .introduction")
+      }
+    }
+
+    tab.hover(css("h1"))
+    expect_in_view(tab, ".inspector > *", size, frames: "main, aside")
+  }
 }
 
 test "no run of clicks and reloads breaks the page" {

@@ -2,6 +2,7 @@
 import test_tabs { BrowserTab, css, open_blank_tab, wait }
 import ./garments { Garment, Slot, Style }
 import ./hall { Hall, Move }
+import ./room { Room }
 import ./speaker { Speaker }
 
 // With the real speaker, any test that makes a move would need Chromium.
@@ -93,6 +94,21 @@ pub fn fidget(tab: BrowserTab, moves: Int) {
   for move in 0..moves {
     choose(tab, if move % 2 == 0 { "2" } else { "1" })
   }
+}
+
+// Loses a room that has just been entered, by going to another chair and back.
+pub fn run_out_of_time(tab: BrowserTab, room: Room) {
+  hall = room.hall
+  other = hall.seats.find_where(it => it.guest is none and it != hall.seats[hall.your_seat])
+    else panic("a room has two chairs")
+  for move in 0..room.deadline() {
+    tab.click(
+      css("[data-mark='{hall.seats[if move % 2 == 0 { other } else { hall.your_seat }].mark}']")
+    )
+  }
+
+  wait(1100ms)
+  expect tab.is_visible("You have been noticed")
 }
 
 pub fn enter(tab: BrowserTab, room: Int) {
