@@ -25,11 +25,13 @@ header button:hover { background: #ffffff22; color: white }
 h1 { flex: 1; margin: 0; color: var(--gold); font-size: 1.6rem; font-weight: 600; line-height: 1.1 }
 h1 i { color: #cfc0ee; font-size: 0.75em; font-weight: 400 }
 
+/* A mouse can't scroll to an explanation without leaving its seat, so if the column beside the
+   stage is short of room, it's the introduction that gives way. */
 main {
   display: grid;
   grid-template:
-    "stage introduction" auto
-    "stage notes" minmax(0, 1fr) / minmax(0, 1fr) 20rem;
+    "stage introduction" minmax(0, auto)
+    "stage notes" minmax(min-content, 1fr) / minmax(0, 1fr) var(--notes-width, 20rem);
   border-radius: 1rem;
   background: var(--parchment);
   overflow: clip;
@@ -42,7 +44,14 @@ main {
   border-right: 1px solid #dcc9a4;
 }
 
-.introduction { grid-area: introduction; display: grid; gap: 0.5rem; padding: 1rem 1.1rem 0 }
+.introduction {
+  grid-area: introduction;
+  display: grid;
+  gap: 0.5rem;
+  padding: 1rem 1.1rem 0;
+  overflow-y: auto;
+}
+
 .introduction > * { margin: 0 }
 h2 { font-size: 1.5rem; line-height: 1.1 }
 .story { font: italic 1rem / 1.3 var(--font-heading); color: #5f4c66 }
@@ -61,10 +70,16 @@ aside {
   align-content: start;
   gap: 0.9rem;
   padding: 0.9rem 1.1rem;
-  overflow-y: auto;
 }
 
 aside :global(h3) { margin: 0; font-size: 1.05rem }
+
+/* In a short window the hall has width to spare, and a wider column needs fewer lines. */
+@media (min-width: 76rem) and (max-height: 46rem) {
+  main { --notes-width: 27rem }
+  .introduction { gap: 0.35rem; padding-top: 0.7rem }
+  aside { gap: 0.5rem; padding-block: 0.6rem }
+}
 
 @media (max-width: 66rem), (orientation: portrait) {
   .palace { height: auto; min-height: 0; padding: 0 }
