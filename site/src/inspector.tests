@@ -1,5 +1,5 @@
 import test_tabs { BrowserTab, css, open_blank_tab, open_tab }
-import ./playing { Silence, bag, choose, converts, countdown, give, open_phone }
+import ./playing { Silence, bag, choose, converts, countdown, fidget, give, open_phone }
 import ./speaker { Speaker }
 
 with test_tabs, Speaker = Silence {}
@@ -31,6 +31,26 @@ test "pointing at a guest tells whom they watch, who watches them, and what they
   expect tab.count(css(".seen .bedtime")) == 4
   tab.hover(css("h1"))
   expect tab.is_visible("Reading the room")
+}
+
+test "after a loss, an explanation says what a guest would have copied" {
+  tab = open_tab("/")
+  fidget(tab, 6)
+  give(tab, "Nightcap", "D")
+  tab.hover(css("[data-mark=B]"))
+  expect tab.texts(css(".inspector :is(h3, p, li)")) == [
+    "The Baroness",
+    "Watches the Archbishop and the Duke.",
+    "Would have copied the nightcap",
+    "No majority: keeps the ermine robe",
+    "No majority: keeps the buckled shoes",
+    "Watched by the Archbishop.",
+  ]
+
+  tab.click("Undo")
+  tab.click("Nightcap")
+  tab.hover(css("[data-mark=D]"))
+  expect thinking_of(tab, "bedtime") == "AC"
 }
 
 test "the bubbles foretell a trade, which isn't made until you click" {
