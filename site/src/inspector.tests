@@ -1,6 +1,12 @@
-import test_tabs { BrowserTab, css, open_blank_tab, open_tab }
-import ./playing { Silence, bag, choose, converts, countdown, fidget, give, open_phone }
+import random
+import test_tabs { BrowserTab, css, open_blank_tab, open_tab, wait }
+import ./garments { Slot }
+import ./hall { Hall }
+import ./palace { rooms }
+import ./playing { Silence, aim, bag, choose, converts, countdown, enter, fidget, give, open_phone }
+import ./solver { legal_moves }
 import ./speaker { Speaker }
+import ./wording { garment_name }
 
 with test_tabs, Speaker = Silence {}
 
@@ -51,6 +57,69 @@ test "after a loss, an explanation says what a guest would have copied" {
   tab.click("Nightcap")
   tab.hover(css("[data-mark=D]"))
   expect thinking_of(tab, "bedtime") == "AC"
+}
+
+// Each line that speaks of copying, from every guest's explanation.
+fn copying_lines(tab: BrowserTab, hall: Hall) -> List<Text> {
+  hall.seats.filter(seat => seat.guest is not none).flat_map(seat => {
+    tab.hover(css("[data-mark={seat.mark}]"))
+    tab.texts(css(".inspector li"))
+      .filter(line => line.lower_ascii().contains("copie"))
+      .map(line => "{seat.mark}: {line}")
+  })
+}
+
+// A line for each garment that a round would change.
+fn changes_in(hall: Hall, verb: Str) -> List<Text> {
+  after = hall.after_imitation()
+  var lines = List<Text>()
+  for i, seat in hall.seats {
+    (some(now), some(next)) = (seat.guest, after.guest(i)) else continue
+    for slot in Slot.all {
+      garment = next.attire.garment(slot)
+      if garment != now.attire.garment(slot) {
+        lines.push("{seat.mark}: {verb} the {garment_name(garment)}")
+      }
+    }
+  }
+
+  lines
+}
+
+test "a guest is said to copy something only while a round is under way or still to come" {
+  set_time_limit(300s)
+  tab = open_tab("/")
+  var rng = random.new(2), rooms_with_regrets = 0
+  for index, room in rooms {
+    enter(tab, index + 1)
+    var game = room.new_game()
+    while game.outcome() == :playing {
+      wait(1100ms)
+      is_last = game.moves_left() == 1
+      if is_last {
+        expect copying_lines(tab, game.hall) == changes_in(game.hall, "Copies")
+      }
+
+      moves = legal_moves(game.hall)
+      move = moves[rng.below(moves.size)]
+      tab.click(aim(tab, game.hall, move))
+
+      // The last round is in the air, and does happen.
+      midway = game.hall.after_move(move)
+      if is_last {
+        expect copying_lines(tab, midway) == changes_in(midway, "Copies")
+      }
+
+      expect game.play(move)
+    }
+
+    wait(1100ms)
+    regrets = changes_in(game.hall, "Would have copied")
+    expect copying_lines(tab, game.hall) == regrets
+    if not regrets.is_empty() { rooms_with_regrets += 1 }
+  }
+
+  expect rooms_with_regrets >= 3
 }
 
 test "the bubbles foretell a trade, which isn't made until you click" {
