@@ -34,7 +34,7 @@ view Decisions(hall: Hall, guest: Guest) {
         <span class="seen">
           for i, attire in seen key i { <GarmentIcon garment={attire.garment(slot)}/> }
         </span>
-        {decision(guest.attire, seen, slot)}
+        {decision(guest.attire, seen, slot, session.has_verdict)}
       </li>
     }
   </ul>

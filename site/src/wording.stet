@@ -58,12 +58,14 @@ pub fn audience(hall: Hall, seat: Int) -> Text {
   "Watched by {if watchers.is_empty() { "nobody" } else { listing(watchers) }}."
 }
 
-// What a guest will do about one slot, and why.
-pub fn decision(attire: Attire, seen: [Attire], slot: Slot) -> Text {
+// What a guest will do about one slot, and why. Once the game is over, no round will follow.
+pub fn decision(attire: Attire, seen: [Attire], slot: Slot, is_over: Bool) -> Text {
   worn = garment_name(attire.garment(slot))
   style = fashion(seen, slot) else return "No majority: keeps the {worn}"
   if style == attire.style(slot) {
     "Agrees: keeps the {worn}"
+  } else if is_over {
+    "Would have copied the {name_of(slot, style)}"
   } else {
     "Copies the {name_of(slot, style)}"
   }
