@@ -2,7 +2,7 @@
 
 A puzzle about imitation, in twelve rooms. You have come to a coronation in a nightcap, striped pajamas and slippers. It's too late to change, so get every guest dressed like you before the monarch arrives.
 
-Pick a garment from your bag and then a neighbor to trade with, or choose an empty chair to move to. Arrows show whom each guest watches, and bubbles show what they're about to copy. Point at a move to see its effect before you make it. Undo and hints are free, and your best score in each room is kept in the browser.
+Pick a garment from your bag and then a neighbor to trade with, or choose an empty chair to move to. Arrows show whom each guest watches, and bubbles show what they're about to copy. Point at a move, or tap it once, to see its effect before you make it. Undo and hints are free, and your best score in each room is kept in the browser.
 
 It's a page of HTML and SVG, written in Stet. Stet's pages are experimental, and this one has been tried only in Chromium. It needs Node 22.15 or later to run.
 
@@ -11,15 +11,6 @@ It's a page of HTML and SVG, written in Stet. Stet's pages are experimental, and
     stet test --scripts # also plays the built site with its server stopped
     stet prove          # proves the claims
     stet release        # writes the site to site/dist
-
-## Questions for the owner
-
-SPEC.md doesn't settle these.
-
-- **Should a restart be undoable?** The R key, a change of room and a reload each drop the moves so far, without asking. Undo could bring them back, or the game could be saved.
-- **Should hints cost anything?** Following them earns all 36 crowns, and a win that's undone keeps its score.
-- **Should a finger get a preview?** A mouse or the keyboard shows a move's effect first, but a tap makes the move at once. A first tap could preview it, and a second make it.
-- **Should one unreadable score cost the others?** If saved progress is damaged, say by a score of 4.5, every room starts with no score and nothing is said. The old text is kept under "progress.unread". The page never writes such text itself.
 
 ## The rules
 
@@ -30,7 +21,25 @@ From SPEC.md:
 - Everyone decides at once, from the same view of the hall.
 - Each person always wears exactly one hat, one outfit and one pair of shoes.
 
-Where it's silent, this page decides:
+From the owner, and these must always hold:
+
+- A finger never makes a move that it hasn't first chosen by a tap on the same seat, and the move made is the one that was previewed.
+- Restart and then Undo leaves the game and every score exactly as they were.
+
+Also from the owner:
+
+- A first tap on a seat that offers a move shows all that pointing with a mouse does, and marks the seat "Tap again". A second tap there makes the move, however quick it is, and doesn't zoom the page. A tap on another seat is a first tap there.
+- Picking or putting back a garment, Undo, Restart, Hint, a move and a change of room each end a finger's preview. Scrolling doesn't. Looking at a guest isn't a first tap for a garment that's picked afterward.
+- A mouse or the keyboard makes a move at once, even on a device with a touch screen.
+- Restart is one step that Undo takes back, even to a won or lost game. Moves made since are undone first, and that game's moves afterward. With no move made, Restart does nothing.
+- The count of moves, the deadline, the score and a hint count only the game in play. A change of room or a reload starts afresh, with nothing to undo.
+- Hints are free, and a win that's undone keeps its score.
+- If saved progress is damaged, say by a score of 4.5, every room starts with no score and nothing is said. The old text is kept under "progress.unread".
+- It's enough that a hint's "shortest" and "too late" are tested, and not proved.
+- In a window of 1280 by 600 or more, a seat's explanation is wholly in view while you point at it. Once the monarch has arrived, it says what a guest "would have copied".
+- On a phone on its side, the whole hall, the bag and the controls are in view together. The story and the tip may need scrolling.
+
+Where both are silent, this page decides:
 
 - You look perfectly ordinary when every guest wears all three of your garments. You never take yours off, and you copy nobody.
 - Guests watch seats. You count while you're in a watched chair, and an empty chair doesn't count at all.
@@ -40,7 +49,7 @@ Where it's silent, this page decides:
 - Par is the fewest moves that can win a room. The monarch arrives three moves after that, and the last move can still win. Par earns three crowns, one move more earns two, and any other win earns one.
 - Every room is open from the start. A reload keeps your scores and your room, and starts that room again. Tabs share their scores, and a new one opens in the room that was entered last.
 - A saved best that no game could give, because it's below par or past the deadline, counts as no score. The other rooms keep theirs.
-- A move counts as soon as it's made, even if you act again while its garments are flying. A win is recorded then too, and undoing it doesn't take the score back.
+- A move counts as soon as it's made, even if you act again while its garments are flying. A win is recorded then too. The last round does happen, so "would have copied" waits until it has landed.
 - A move's tune stops when you mute it, undo, restart, change room or move again.
 - Once the page has loaded, it needs no connection. Without one, it may pause while it works out a hint.
 
