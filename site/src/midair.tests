@@ -35,14 +35,11 @@ type Expected {
 
 fn Expected.game(self) -> read Game { @games[@games.size - 1] }
 
-fn Expected.go_back_to(edit self, games: Size) {
-  @games.truncate(games)
-  (@in_the_air, @hint) = (none, :unasked)
-}
+fn Expected.settle(edit self) { (@in_the_air, @hint) = (none, :unasked) }
 
 fn Expected.open(edit self, room: Int) {
   (@room, @games) = (room, [rooms[room].new_game()])
-  @go_back_to(1)
+  @settle()
 }
 
 fn Expected.play(edit self, tab: BrowserTab, move: Move) {
@@ -69,11 +66,15 @@ fn Expected.take_step(edit self, tab: BrowserTab, step: Step) {
     :slip => tab.click(css("[data-mark=D]"))
     :undo => {
       tab.press("u")
-      if @games.size > 1 { @go_back_to(@games.size - 1) }
+      if @games.size == 1 { return }
+      _ = @games.pop()
+      @settle()
     }
     :restart => {
       tab.press("r")
-      @go_back_to(1)
+      if game.moves.is_empty() { return }
+      @games.push(rooms[@room].new_game())
+      @settle()
     }
     :enter(room) => {
       enter(tab, room + 1)
@@ -132,7 +133,8 @@ fn Expected.check(self, tab: BrowserTab) {
   // The move counts at once.
   expect tab.texts(css("h2, .countdown span"))
     == [room.name, "{game.moves.size} made, par {room.par}"]
-  expect tab.is_disabled("Undo") == game.moves.is_empty()
+  expect tab.is_disabled("Undo") == (@games.size == 1)
+  expect tab.is_disabled("Restart") == game.moves.is_empty()
   expect tab.count(css("{seat_selector(hall, hall.your_seat)}[aria-label^='You,']")) == 1
   if not is_over {
     expect bag(tab) == hall.bag.map(it => capitalized(garment_name(it)))
@@ -195,6 +197,16 @@ test "anything can be done while the winning round is in the air" {
 test "anything can be done while the losing round is in the air" {
   set_time_limit(120s)
   interrupt(:any_move(0), 7, :lost, [each(interruptions), :good_move])
+}
+
+test "a restart in midair can be undone, whatever the round was about to bring" {
+  set_time_limit(120s)
+  (move, times, outcome) = each(
+    (Step.good_move, 2, Outcome.playing),
+    (Step.good_move, 4, Outcome.won),
+    (Step.any_move(0), 7, Outcome.lost),
+  )
+  interrupt(move, times, outcome, [:restart, :undo, :restart, :good_move, :undo, :undo, :undo])
 }
 
 test "the page follows a long run of hurried moves, undos, restarts and changes of room" {

@@ -1,8 +1,8 @@
 // The game that's being played, and what the player is in the middle of doing.
 import storage
 import worker
-import extra/undo
 import ./advice { Advice, advise }
+import ./attempts { Attempts }
 import ./game { Game }
 import ./garments { Garment }
 import ./hall { Hall, Move }
@@ -23,11 +23,12 @@ live tab_room = storage.slot("room", "", area: :session, shows_notice: false)
 pub var room_index: Int = room_named(@tab_room.value) else room_named(@saved.value.last_room) else 0
 pub live room = rooms[@room_index]
 pub live has_next_room = @room_index + 1 < rooms.size
-pub var game: Game = rooms[@room_index].new_game()
+var attempts = Attempts(rooms[@room_index])
+pub live game: Game = @attempts.game
 pub live is_playing = @game.outcome() == :playing
 var last_turn: Turn? = none
-var history = undo.History<Game>.new()
-pub live can_undo = @history.can_undo()
+pub live can_undo = @attempts.can_undo()
+pub live can_restart = @attempts.can_restart()
 
 // A move counts at once, but the picture stays midway through it while the garments fly.
 pub live sweeping: Turn? = if sweep.running { @last_turn } else { none }
@@ -82,7 +83,8 @@ pub live status: Text = if @remark is some(remark) {
 tested claim if @last_turn is some(turn) { turn.midway.after_imitation() == @game.hall }
 tested claim if @hinted is some(move) { @game.allows(move) }
 tested claim if @pointed is some(seat) { 0 <= seat < @game.hall.seats.size }
-tested claim @can_undo == not @game.moves.is_empty()
+tested claim @can_undo or @game.moves.is_empty()
+tested claim if @game.moves.is_empty() { @game == @room.new_game() }
 
 // Picking a garment again puts it back.
 pub fn pick(chosen: Int) {
@@ -118,9 +120,7 @@ pub fn choose_seat(seat: Int) {
 
 fn play(move: Move) {
   turn = turn_of(@game.hall, move)
-  before = copy @game
-  if not @game.play(move) { return }
-  @history.record(before)
+  if not @attempts.play(move) { return }
   forget_turn()
   sweep(if turn.imitations.is_empty() { trade_time } else { sweep_time })
   sound.accompany(turn, @game.outcome())
@@ -152,8 +152,9 @@ pub action ask_footman() {
 
 pub fn enter(index: Int) {
   @room_index = index
+  @attempts = Attempts(@room)
   stop_pointing()
-  restart()
+  forget_turn()
   @saved.change(it => it.last_room = rooms[index].name)
 }
 
@@ -164,13 +165,11 @@ task keep_tab_room {
 }
 
 pub fn undo_move() {
-  if @history.undo(edit @game) { forget_turn() }
+  if @attempts.undo() { forget_turn() }
 }
 
 pub fn restart() {
-  @history.clear()
-  @game = @room.new_game()
-  forget_turn()
+  if @attempts.restart(@room) { forget_turn() }
 }
 
 // Drops everything that was about the hall as it used to be.

@@ -45,7 +45,7 @@ view SecondThoughts() {
     <Icon name={icons.undo_2}/>
     "Undo"
   </button>
-  <button disabled={not session.can_undo} on.click={session.restart()}>
+  <button disabled={not session.can_restart} on.click={session.restart()}>
     <Icon name={icons.rotate_ccw}/>
     "Restart"
   </button>

@@ -1,0 +1,91 @@
+import test_tabs { BrowserTab, css, open_tab, wait }
+import ./palace { rooms }
+import ./playing { Silence, bag, countdown, dress_the_duke, enter, fidget, give, marks, status }
+import ./solver { legal_moves }
+import ./speaker { Speaker }
+
+with test_tabs, Speaker = Silence {}
+
+fn undo_times(tab: BrowserTab, times: Int) {
+  for _ in 0..times { tab.click("Undo") }
+}
+
+test "two restarts are one step, and Undo goes on into the game that it brings back" {
+  tab = open_tab("/")
+  for garment in ["Nightcap", "Pajamas"] { give(tab, garment, "D") }
+  for _ in 0..2 { tab.press("r") }
+  expect countdown(tab)[1] == "0 made, par 4"
+  expect tab.is_disabled("Restart") and tab.is_enabled("Undo")
+  tab.click("Undo")
+  expect countdown(tab)[1] == "2 made, par 4"
+  expect tab.texts(css(".tally .count")) == ["5 of 5", "3 of 5", "0 of 5"]
+  expect bag(tab) == ["Top hat", "Tailcoat", "Slippers"]
+  undo_times(tab, 2)
+  expect countdown(tab)[1] == "0 made, par 4" and tab.is_disabled("Undo")
+}
+
+test "a score counts only the game in play, and a restart's own moves are undone before it" {
+  tab = open_tab("/")
+  fidget(tab, 2)
+  tab.click("Restart")
+  dress_the_duke(tab)
+  saved = tab.stored(:local, "progress")
+  for step in ["Restart", "Undo"] { tab.click(step) }
+  expect tab.texts(css(".result")) == ["You took 4 moves, and par is 4."]
+  expect tab.attribute(css(".verdict .crowns"), "aria-label") == "3 of 3 crowns"
+  undo_times(tab, 4)
+  expect countdown(tab) == ["The monarch arrives in 7 moves", "0 made, par 4"]
+  tab.click("Undo")
+  expect countdown(tab) == ["The monarch arrives in 5 moves", "2 made, par 4"]
+  expect marks(tab, "[aria-label^='You,']") == "1"
+  expect tab.stored(:local, "progress") == saved
+  tab.click("Room 1 of 12")
+  expect tab.texts(css(".room small"))[0] == "Par 4, your best 4"
+}
+
+test "a change of room or a reload leaves no restart to undo" {
+  tab = open_tab("/")
+  fidget(tab, 1)
+  tab.click("Restart")
+  if each(true, false) {
+    for room in [6, 1] { enter(tab, room) }
+  } else {
+    tab.reload()
+  }
+
+  expect countdown(tab)[1] == "0 made, par 4" and tab.is_disabled("Undo")
+}
+
+test "with no move made, a restart keeps the hint and what you're holding" {
+  tab = open_tab("/")
+  tab.click("Pajamas")
+  tab.click("Hint")
+  wait(100ms)
+  before = tab.screen()
+  tab.press("r")
+  expect tab.screen() == before and tab.is_disabled("Undo")
+}
+
+test "a hint's undos count only the game in play" {
+  tab = open_tab("/")
+  fidget(tab, 3)
+  tab.click("Restart")
+  fidget(tab, 4)
+  tab.click("Hint")
+  wait(100ms)
+  expect status(tab) == "A footman whispers: “It can't be done from here. Undo 2 moves.”"
+}
+
+test "every step can be undone, however many restarts there have been" {
+  room = rooms[0]
+  var attempts = Attempts(room)
+  for _ in 0..600 {
+    expect attempts.play(legal_moves(room.hall)[0]) and attempts.restart(room)
+  }
+
+  for step in 0..1200 {
+    expect attempts.undo() and attempts.game.moves.size == 1 - step % 2
+  }
+
+  expect not attempts.undo()
+}
