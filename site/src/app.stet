@@ -22,8 +22,12 @@ var overlay: Overlay? = none
 view Page() {
   var listener = shortcuts.Listener()
 
+  // A finger never leaves a seat as a mouse does, so a tap anywhere else stands in for that. A
+  // finger that scrolls the page sends no click.
   <div
     class="palace light"
+    role="presentation"
+    on.click={session.lift_finger()}
     on.keydown={
       if @overlay is none and @listener.press(event, commands.all) is some(chosen) {
         commands.run(chosen)

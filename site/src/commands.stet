@@ -24,6 +24,6 @@ pub fn run(chosen: Action) {
     :put_back => session.put_back()
     :undo => session.undo_move()
     :restart => session.restart()
-    :hint => session.ask_footman()
+    :hint => session.ask_for_hint()
   }
 }

@@ -1,6 +1,7 @@
 .floor {
   position: relative;
   min-height: 0;
+  touch-action: manipulation; /* Two quick taps make a move, and don't zoom. */
   background:
     radial-gradient(ellipse at 50% 45%, transparent 45%, #6b3f2a33),
     linear-gradient(#3a214033, transparent 1.25rem),
@@ -30,6 +31,9 @@ svg {
 .ghost { opacity: 0.55 }
 .tag { fill: var(--ink) }
 .name { font: 700 14px var(--font-sans); text-anchor: middle; fill: white }
+
+.tap-again rect { fill: var(--gold); stroke: var(--ink); stroke-width: 2 }
+.tap-again text { font: 700 22px var(--font-sans); text-anchor: middle; fill: var(--ink) }
 
 .celebrating .sightline { opacity: 0; transition-duration: 0.8s }
 .celebrating :global(.figure) { animation: hop 0.9s var(--glance-delay, 0s) ease-in-out infinite }

@@ -10,17 +10,28 @@ import ./session
 import ./turn { copied_by }
 
 pub view Floor() {
+  // Not every browser's click says that it came from a finger, but the press before it does.
+  var is_touched = false
+
   hall = session.shown
   corner = extent(hall)
 
   <div class="floor" class.celebrating={session.has_verdict and hall.is_ordinary()}>
-    <svg viewBox="0 0 {corner.x} {corner.y}" role="group" aria-label="The hall">
-      for seat in 0..hall.seats.size { <SeatButton hall={hall} seat={seat}/> }
+    <svg
+      viewBox="0 0 {corner.x} {corner.y}"
+      role="group"
+      aria-label="The hall"
+      on.pointerdown={@is_touched = event.touch}
+    >
+      for seat in 0..hall.seats.size {
+        <SeatButton hall={hall} seat={seat} is_touched={@is_touched}/>
+      }
       <g class="overlay" aria-hidden="true">
         <You hall={hall}/>
         if session.outlook.your_seat != hall.your_seat {
           <g class="ghost"><You hall={session.outlook}/></g>
         }
+        if session.tapped is some(seat) { <TapAgain hall={hall} seat={seat}/> }
         <Sightlines hall={session.outlook}/>
         <Thoughts hall={hall}/>
         if session.sweeping is some(turn) { <Flights key={session.game.moves.size} turn={turn}/> }
@@ -57,6 +68,20 @@ view Thoughts(hall: Hall) {
       <Bubble garments={garments} is_at_edge={is_at_right_edge(hall, seat)}/>
     </g>
   }
+}
+
+// It lies within its seat's target, since people will tap the words themselves.
+view TapAgain(hall: Hall, seat: Int) {
+  feet = feet_at(hall.seats[seat].place)
+
+  <g
+    class="tap-again"
+    data-tapped="{hall.seats[seat].mark}"
+    transform="translate({feet.x} {feet.y})"
+  >
+    <rect x="-58" y="-1" width="116" height="27" rx="11"/>
+    <text y="19" textLength="102" lengthAdjust="spacingAndGlyphs">"Tap again"</text>
+  </g>
 }
 
 view You(hall: Hall) {

@@ -39,3 +39,8 @@ li { display: flex; align-items: center; gap: 0.6rem; margin: 0 }
 }
 
 .aside { color: #5f4c66; font-style: italic }
+
+/* This ends the page here. If it shrank at a first tap, the hall could slide before the second. */
+@media (max-width: 66rem), (orientation: portrait) {
+  .inspector { min-height: 19rem }
+}

@@ -183,6 +183,34 @@ test "scrolling by finger changes nothing on the page, wherever it starts" {
   expect tab.screen() == before
 }
 
+test "a preview outlasts a scroll, wherever it starts, and the next tap makes its move" {
+  set_time_limit(120s)
+  part = each(".wall", "[data-mark=D]", "[data-mark='2']", ".tray")
+  tab = open_phone()
+
+  // A mouse has been left where the hall will pass under it.
+  tab.hover(css(".countdown"))
+  tab.tap("Nightcap")
+  tab.tap(css("[data-mark=D]"))
+  swipe_up(tab, part)
+  wait(1s)
+  expect tab.is_visible("Tap again") and countdown(tab)[1] == "0 made, par 4"
+  tab.tap(css("[data-mark=D]"))
+  expect countdown(tab)[1] == "1 made, par 4"
+}
+
+test "a first tap doesn't move its seat from under the finger, even at the foot of the page" {
+  set_time_limit(120s)
+  tab = open_phone()
+  tab.resize(each(320, 375, 720), 900)
+  for _ in 0..2 { swipe_up(tab, ".tray") }
+  chair = css("[data-mark='2'] .target")
+  before = tab.bounding_box(chair)
+  expect before.y > 0.0 and tab.bounding_box(css("header")).y < 0.0
+  tab.tap(chair)
+  expect tab.is_visible("Tap again") and tab.bounding_box(chair) == before
+}
+
 test "picking by key keeps the preview of the guest under the pointer" {
   tab = open_tab("/")
   tab.hover(css("[data-mark=D]"))

@@ -7,7 +7,7 @@ import ./hall { Hall }
 import ./session
 import ./wording { seat_label }
 
-pub view SeatButton(hall: Hall, seat: Int) {
+pub view SeatButton(hall: Hall, seat: Int, is_touched: Bool) {
   mark = hall.seats[seat].mark
   feet = feet_at(hall.seats[seat].place)
 
@@ -22,13 +22,18 @@ pub view SeatButton(hall: Hall, seat: Int) {
     style.--glance-delay="{seat * -1300}ms"
     role="button"
     tabindex="0"
-    aria-label={seat_label(hall, seat)}
-    on.click={session.choose_seat(seat)}
+    aria-label="{seat_label(hall, seat)}{if session.tapped == some(seat) { ". Tap again" } else { "" }}"
+    on.click={
+      event.stop_propagation()
+      if event.touch or is_touched { session.tap_seat(seat) } else { session.choose_seat(seat) }
+    }
     on.keydown.enter={session.choose_seat(seat)}
     on.keydown.space.prevent={session.choose_seat(seat)}
-    on.pointerenter={if not event.touch { session.point_at(seat) }}
+    // A scroll can slide a seat under a mouse, so the mouse has to move to take over from a finger.
+    on.pointerenter={if not event.touch and not session.is_finger { session.point_at(seat) }}
+    on.pointermove={if not event.touch and session.is_finger { session.point_at(seat) }}
     on.pointerleave={if not event.touch { session.point_away_from(seat) }}
-    on.focus={session.point_at(seat)}
+    on.focus={session.focus_on(seat)}
     on.blur={session.point_away_from(seat)}
   >
     <rect class="target" x="-58" y="-134" width="116" height="164" rx="22"/>

@@ -14,16 +14,18 @@ fn point_on(tab: BrowserTab, mark: Str, height: F64) -> (Text, F64, F64) {
   (seat, box.width * 0.42, box.height * height)
 }
 
-fn tap_seat(tab: BrowserTab, mark: Str, height: F64) {
+fn tap_twice(tab: BrowserTab, mark: Str, height: F64) {
   (seat, x, y) = point_on(tab, mark, height)
-  tab.finger_down(seat, x, y)
-  tab.finger_up()
+  for _ in 0..2 {
+    tab.finger_down(seat, x, y)
+    tab.finger_up()
+  }
 }
 
-test "a tap on a guest's hat trades for it" {
+test "two taps on a guest's hat trade for it" {
   tab = open_phone()
   tab.tap("Nightcap")
-  tap_seat(tab, "D", 0.2)
+  tap_twice(tab, "D", 0.2)
   expect bag(tab) == ["Top hat", "Pajamas", "Slippers"]
 }
 
@@ -34,12 +36,12 @@ test "a room can be won by tapping, whichever part of the seats is tapped" {
   tab = open_phone()
   for made, garment in ["Nightcap", "Pajamas", "Slippers"] {
     tab.tap(garment)
-    tap_seat(tab, "D", height)
+    tap_twice(tab, "D", height)
     expect countdown(tab)[1] == "{made + 1} made, par 4"
     wait(1100ms)
   }
 
-  tap_seat(tab, "2", height)
+  tap_twice(tab, "2", height)
   wait(1100ms)
   expect tab.is_visible("Next room")
 }

@@ -7,6 +7,7 @@ import ./game { Game }
 import ./garments { Garment }
 import ./hall { Hall, Move }
 import ./palace { room_named, rooms }
+import ./pointing { Pointing }
 import ./progress { Progress }
 import ./sound
 import ./turn { Imitation, Turn, imitations_in, turn_of }
@@ -40,13 +41,20 @@ pub var pocket: Int? = none
 pub live held: Garment? = if @pocket is some(pocket) { @game.hall.bag.get(pocket) } else { none }
 
 // The seat that's under the pointer, has the focus or was last tapped.
-pub var pointed: Int? = none
+var attention = Pointing.away
+pub live pointed: Int? = @attention.seat()
+pub live is_finger = @attention is :finger(_, _)
 
-// The move that you'd make by choosing that seat.
-pub live preview: Move? = if @pointed is some(seat) and @sweeping is none {
+// The seat where one more tap will make a move.
+pub live tapped: Int? = @attention.chosen()?.seat()
+
+// The move that you'd make by choosing the seat that's pointed at.
+pub live preview: Move? = if @sweeping is not none {
+  none
+} else if @attention is :cursor(seat) {
   move_at(seat)
 } else {
-  none
+  @attention.chosen()
 }
 
 // The hall that the guests will decide from, as far as can be told yet.
@@ -83,6 +91,7 @@ pub live status: Text = if @remark is some(remark) {
 tested claim if @last_turn is some(turn) { turn.midway.after_imitation() == @game.hall }
 tested claim if @hinted is some(move) { @game.allows(move) }
 tested claim if @pointed is some(seat) { 0 <= seat < @game.hall.seats.size }
+tested claim if @attention is :finger(seat, some(move)) { move_at(seat) == some(move) }
 tested claim @can_undo or @game.moves.is_empty()
 tested claim if @game.moves.is_empty() { @game == @room.new_game() }
 
@@ -90,10 +99,13 @@ tested claim if @game.moves.is_empty() { @game == @room.new_game() }
 pub fn pick(chosen: Int) {
   if not @is_playing { return }
   @pocket = if @pocket == some(chosen) { none } else { chosen }
-  @remark = none
+  change_mind()
 }
 
-pub fn put_back() { (@pocket, @remark) = (none, none) }
+pub fn put_back() {
+  @pocket = none
+  change_mind()
+}
 
 // The move that choosing this seat would make.
 pub fn move_at(seat: Int) -> Move? {
@@ -101,21 +113,37 @@ pub fn move_at(seat: Int) -> Move? {
   if @game.allows(move) { move } else { none }
 }
 
-pub fn point_at(seat: Int) { @pointed = seat }
+pub fn point_at(seat: Int) { @attention = :cursor(seat) }
 
-pub fn stop_pointing() { @pointed = none }
-
-pub fn point_away_from(seat: Int) {
-  if @pointed == some(seat) { @pointed = none }
+// A seat that was tapped gets the focus again when you come back from another app, and that isn't
+// the keyboard taking over.
+pub fn focus_on(seat: Int) {
+  if @pointed != some(seat) { point_at(seat) }
 }
 
+pub fn point_away_from(seat: Int) {
+  if @attention == :cursor(seat) { @attention = :away }
+}
+
+pub fn lift_finger() {
+  if @is_finger { @attention = :away }
+}
+
+// A mouse or the keyboard has shown the move already, and so makes it at once.
 pub fn choose_seat(seat: Int) {
-  @pointed = seat
-  if move_at(seat) is some(move) {
-    play(move)
-  } else if @is_playing {
-    @remark = refusal(@game.hall, seat, @held)
-  }
+  point_at(seat)
+  if move_at(seat) is some(move) { play(move) } else { refuse(seat) }
+}
+
+pub fn tap_seat(seat: Int) {
+  offered = move_at(seat)
+  @remark = none
+  if @attention.tap(seat, offered) is some(move) { play(move) }
+  if offered is none { refuse(seat) }
+}
+
+fn refuse(seat: Int) {
+  if @is_playing { @remark = refusal(@game.hall, seat, @held) }
 }
 
 fn play(move: Move) {
@@ -139,13 +167,17 @@ fn record_win() {
   @saved.change(it => it.record_win(won, moves))
 }
 
+pub fn ask_for_hint() {
+  if not @is_playing { return }
+  change_mind()
+  ask_footman()
+}
+
 // The search can take a while in a large room, so it runs in a worker. If the worker's script can't
 // be fetched, the page does the search itself.
-pub action ask_footman() {
+action ask_footman() {
   skip if running
 
-  if not @is_playing { return }
-  @remark = none
   (start, now) = (copy @room.hall, copy @game)
   @hint = await worker.run(() => advise(start, now)) else advise(start, now)
 }
@@ -153,7 +185,7 @@ pub action ask_footman() {
 pub fn enter(index: Int) {
   @room_index = index
   @attempts = Attempts(@room)
-  stop_pointing()
+  @attention = :away
   forget_turn()
   @saved.change(it => it.last_room = rooms[index].name)
 }
@@ -176,5 +208,12 @@ pub fn restart() {
 fn forget_turn() {
   ask_footman.stop()
   sound.hush()
-  (@last_turn, @pocket, @hint, @remark) = (none, none, none, none)
+  (@last_turn, @pocket, @hint) = (none, none, none)
+  change_mind()
+}
+
+// Drops what came of the last seat that you tried.
+fn change_mind() {
+  @remark = none
+  @attention.drop_choice()
 }

@@ -6,9 +6,7 @@ import ./wardrobe { GarmentIcon }
 import ./wording { capitalized, garment_name }
 
 pub view Tray(on.finish) {
-  // A finger never leaves a seat as a mouse does, so a tap here stands in for that. A finger that
-  // scrolls the page sends no pointerup.
-  <div on.pointerup={session.stop_pointing()}>
+  <div>
     if session.has_verdict {
       <Verdict>
         <SecondThoughts/>
@@ -20,7 +18,7 @@ pub view Tray(on.finish) {
         <p class="remarks" role="status">{session.status}</p>
         <div class="controls">
           <SecondThoughts/>
-          <button on.click={session.ask_footman()}>
+          <button on.click={session.ask_for_hint()}>
             <Icon name={icons.concierge_bell}/>"Hint"
           </button>
         </div>

@@ -1,0 +1,152 @@
+import test_tabs { BrowserTab, css, open_tab, wait }
+import ./palace { rooms }
+import ./playing { Silence, bag, bubbles, countdown, drawn, marks, open_phone, status }
+import ./speaker { Speaker }
+import ./wording { garment_name }
+
+with test_tabs, Speaker = Silence {}
+
+fn seat(mark: Str) -> Text { css("[data-mark='{mark}']") }
+
+// Taps the seats that have these marks, one straight after another.
+fn tap_seats(tab: BrowserTab, seats: Str) {
+  for mark in seats.chars { tab.tap(seat("{mark}")) }
+}
+
+// The mark of the seat that says "Tap again", if one does.
+fn marked(tab: BrowserTab) -> Text {
+  if tab.count(css(".tap-again")) == 0 { return "" }
+  expect tab.texts(css(".tap-again")) == ["Tap again"]
+  tab.attribute(css(".tap-again"), "data-tapped") else panic("it has no seat")
+}
+
+fn made(tab: BrowserTab) -> Text { countdown(tab)[1].cut(',').0 }
+
+test "a first tap previews a trade, and a second makes it" {
+  tab = open_phone()
+  tab.tap("Nightcap")
+  tap_seats(tab, "D")
+  expect made(tab) == "0 made" and marked(tab) == "D"
+  expect marks(tab, "[aria-label$='. Tap again']") == "D"
+  expect tab.bounding_box(css(".tap-again")).overlaps(tab.bounding_box(css("[data-mark=D] .rug")))
+  expect bubbles(tab).map(it => "{it.mark} {garment_name(it.garment)}")
+    == ["A nightcap", "C nightcap"]
+
+  tap_seats(tab, "D")
+  wait(1100ms)
+  expect made(tab) == "1 made" and marked(tab) == ""
+  expect tab.texts(css(".tally .count"))[0] == "3 of 5" and bag(tab)[0] == "Top hat"
+}
+
+test "a look isn't a first tap, and nor is a tap with another garment or on another seat" {
+  tab = open_phone()
+  tap_seats(tab, "D")
+  expect marked(tab) == ""
+    and status(tab) == "The Duke will trade. Pick something from your bag first."
+  for garment in ["Nightcap", "Pajamas"] {
+    tab.tap(garment)
+    tap_seats(tab, "D")
+    expect made(tab) == "0 made"
+  }
+
+  tap_seats(tab, "2D2")
+  expect made(tab) == "0 made" and marked(tab) == "2"
+  tap_seats(tab, "2")
+  expect made(tab) == "1 made" and marks(tab, "[aria-label^='You,']") == "2"
+}
+
+test "a first tap shows all that a mouse does" {
+  set_time_limit(120s)
+  mark = each("D", "2")
+  (phone, desktop) = (open_phone(), open_tab("/"))
+  phone.tap("Slippers")
+  tap_seats(phone, mark)
+  desktop.click("Slippers")
+  desktop.hover(seat(mark))
+  expect drawn(phone, rooms[0].hall) == drawn(desktop, rooms[0].hall)
+  expect bubbles(phone) == bubbles(desktop)
+  expect phone.texts(css(".inspector")) == desktop.texts(css(".inspector"))
+  for part in [".overlay .ghost", ".sightline.idle", ".sightline.watching", ".sightline.audience"] {
+    expect phone.count(css(part)) == desktop.count(css(part))
+  }
+}
+
+test "quick pairs of taps all count while garments are flying" {
+  tab = open_phone()
+  for garment in ["Nightcap", "Pajamas", "Slippers"] {
+    tab.tap(garment)
+    tap_seats(tab, "DD")
+    expect tab.count(css(".flight")) > 0
+  }
+
+  tap_seats(tab, "22")
+  wait(1100ms)
+  expect tab.texts(css(".result")) == ["You took 4 moves, and par is 4."]
+}
+
+test "a garment, Undo, Restart and Hint each end a preview, by a tap or by their keys" {
+  set_time_limit(120s)
+  (control, key) = each(
+    ("Nightcap", "1"),
+    ("Pajamas", "2"),
+    ("Pajamas", "escape"),
+    ("Undo", "u"),
+    ("Restart", "r"),
+    ("Hint", "h"),
+  )
+
+  // Chair 2 offers the same move afterward, whichever it is.
+  tab = open_phone()
+  tab.tap("Slippers")
+  tap_seats(tab, "DD")
+  wait(1100ms)
+  tab.tap("Pajamas")
+  tap_seats(tab, "2")
+  expect marked(tab) == "2" and tab.count(css(".overlay .ghost")) == 1
+  if each(true, false) { tab.press(key) } else { tab.tap(control) }
+  expect marked(tab) == "" and tab.count(css(".overlay .ghost")) == 0
+  before = made(tab)
+  tap_seats(tab, "2")
+  expect made(tab) == before and marked(tab) == "2"
+}
+
+test "a mouse and the keyboard move at once on a touch screen, even where a finger has just been" {
+  tab = open_phone()
+  tab.tap("Nightcap")
+  tap_seats(tab, "D2")
+  tab.click(seat("D"))
+  expect made(tab) == "1 made" and marked(tab) == ""
+  tab.press_in(seat("2"), "enter")
+  expect made(tab) == "2 made"
+}
+
+test "a mouse that points elsewhere takes the preview away, and its mark too" {
+  tab = open_phone()
+  tap_seats(tab, "2")
+  tab.hover(seat("B"))
+  expect marked(tab) == "" and tab.texts(css(".inspector h3")) == ["The Baroness"]
+  tap_seats(tab, "2")
+  expect made(tab) == "0 made" and marked(tab) == "2"
+}
+
+test "a preview keeps its mark when you come back from another app" {
+  tab = open_phone()
+  tap_seats(tab, "2")
+  for event in ["blur", "focus"] { tab.fire_event(seat("2"), event) }
+  expect marked(tab) == "2" and tab.count(css(".overlay .ghost")) == 1
+}
+
+test "a click that doesn't say it's a finger's is a tap if a finger pressed" {
+  tab = open_phone()
+  tab.finger_down(seat("2"), 20.0, 20.0)
+  tab.cancel_touch()
+  tab.fire_event(seat("2"), "click")
+  expect made(tab) == "0 made" and marked(tab) == "2"
+}
+
+test "a tap away from the seats ends a preview" {
+  tab = open_phone()
+  tap_seats(tab, "2")
+  tab.tap(css(each(".story", ".wall", ".remarks")))
+  expect marked(tab) == "" and tab.is_visible("Reading the room")
+}
