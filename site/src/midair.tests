@@ -4,10 +4,9 @@ import random
 import test_tabs { BrowserTab, css, open_tab, wait }
 import ./advice { advise }
 import ./game { Game, Outcome }
-import ./garments { Garment, Slot }
 import ./hall { Hall, Move }
 import ./palace { rooms }
-import ./playing { Silence, aim, bag, enter }
+import ./playing { Silence, aim, bag, clothes_in, enter, garment_selector, has_exactly }
 import ./solver { Solver, legal_moves }
 import ./speaker { Speaker }
 import ./turn { Turn, imitations_in, turn_of }
@@ -97,25 +96,7 @@ fn Expected.take_step(edit self, tab: BrowserTab, step: Step) {
   }
 }
 
-// Whether the elements that match `kind` are just these. Two questions are quicker than dozens.
-fn has_exactly(tab: BrowserTab, kind: Str, selectors: [Text]) -> Bool {
-  tab.count(css(kind)) == selectors.size
-    and (selectors.is_empty() or tab.count(css(selectors.join(", "))) == selectors.size)
-}
-
 fn seat_selector(hall: Hall, seat: Int) -> Text { "[data-mark='{hall.seats[seat].mark}']" }
-
-fn garment_selector(garment: Garment) -> Text {
-  "[data-slot={garment.slot.name}][data-style={garment.style.name}]"
-}
-
-fn clothes_in(hall: Hall) -> List<Text> {
-  hall.seats.flat_map(seat => {
-    Slot.all.filter_map(
-      slot => "[data-mark='{seat.mark}'] {garment_selector((try seat.guest).attire.garment(slot))}"
-    )
-  })
-}
 
 fn thoughts_in(hall: Hall) -> List<Text> {
   imitations_in(hall)

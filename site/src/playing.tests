@@ -65,6 +65,24 @@ pub fn bubbles(tab: BrowserTab) -> List<Worn> {
   "ABCDEFGHIJKL".bytes.flat_map(mark => garments_in(tab, "[data-thinker={Char(mark)}]", Char(mark)))
 }
 
+// Whether the elements that match `kind` are just these. Two questions are quicker than dozens.
+pub fn has_exactly(tab: BrowserTab, kind: Str, selectors: [Text]) -> Bool {
+  tab.count(css(kind)) == selectors.size
+    and (selectors.is_empty() or tab.count(css(selectors.join(", "))) == selectors.size)
+}
+
+pub fn garment_selector(garment: Garment) -> Text {
+  "[data-slot={garment.slot.name}][data-style={garment.style.name}]"
+}
+
+pub fn clothes_in(hall: Hall) -> List<Text> {
+  hall.seats.flat_map(seat => {
+    Slot.all.filter_map(
+      slot => "[data-mark='{seat.mark}'] {garment_selector((try seat.guest).attire.garment(slot))}"
+    )
+  })
+}
+
 pub fn bag(tab: BrowserTab) -> List<Text> { tab.texts(css(".pocket")) }
 
 pub fn status(tab: BrowserTab) -> Text { tab.texts(css(".remarks")).join("") }

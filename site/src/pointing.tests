@@ -1,6 +1,11 @@
+import random
 import test_tabs { BrowserTab, css, open_tab, wait }
+import ./game { Game }
+import ./hall { Move }
 import ./palace { rooms }
-import ./playing { Silence, bag, bubbles, countdown, drawn, marks, open_phone, status }
+import ./playing {
+  Silence, bag, bubbles, clothes_in, countdown, drawn, has_exactly, marks, open_phone, status,
+}
 import ./speaker { Speaker }
 import ./wording { garment_name }
 
@@ -149,4 +154,81 @@ test "a tap away from the seats ends a preview" {
   tap_seats(tab, "2")
   tab.tap(css(each(".story", ".wall", ".remarks")))
   expect marked(tab) == "" and tab.is_visible("Reading the room")
+}
+
+// What a finger should have done so far, in the first room.
+type Expected {
+  games: List<Game> = [rooms[0].new_game()],
+  pocket: Int? = none,
+  first_tap: Int? = none,
+}
+
+fn Expected.game(self) -> read Game { @games[@games.size - 1] }
+
+fn Expected.offered(self, at: Int) -> Move? {
+  hall = @game().hall
+  move: Move = if hall.is_free(at) { :sit(at) } else { :trade(at, hall.bag[try @pocket]) }
+  if @game().allows(move) { move } else { none }
+}
+
+fn Expected.tap(edit self, at: Int) {
+  move = @offered(at)
+  if move is some(chosen) and @first_tap == some(at) {
+    var game = copy @game()
+    expect game.play(chosen)
+    @games.push(game)
+    (@pocket, @first_tap) = (none, none)
+  } else {
+    @first_tap = if move is none { none } else { at }
+  }
+}
+
+test "in a long run of taps, only a second tap makes a move, and it's the one that was shown" {
+  set_time_limit(300s)
+  tab = open_phone()
+  tab.set_frame_rate(4)
+  var rng = random.new(each(0..2)), expected = Expected {}, at = 0, trades = 0
+  for _ in 0..150 {
+    before = copy expected.game()
+    is_playing = before.outcome() == :playing
+    match rng.below(12) {
+      0..=6 => {
+        if rng.below(2) == 0 { at = rng.below(before.hall.seats.size) }
+        tap_seats(tab, "{before.hall.seats[at].mark}")
+        expected.tap(at)
+        if expected.game().hall.bag != before.hall.bag { trades += 1 }
+      }
+      7 | 8 if is_playing => {
+        pocket = rng.below(3)
+        tab.tap(css(".pocket:nth-of-type({pocket + 1})"))
+        expected.pocket = if expected.pocket == some(pocket) { none } else { pocket }
+        expected.first_tap = none
+      }
+      9 if expected.games.size > 1 => {
+        tab.tap("Undo")
+        expected = Expected { games: expected.games[..expected.games.size - 1] }
+      }
+      10 if not before.moves.is_empty() => {
+        tab.tap("Restart")
+        expected = Expected { games: expected.games + [rooms[0].new_game()] }
+      }
+      else => {}
+    }
+
+    // Half of the steps come while garments may be flying.
+    (game, first_tap) = (expected.game(), expected.first_tap)
+    expect made(tab) == "{game.moves.size} made"
+    expect marked(tab) == (first_tap.map(it => "{game.hall.seats[it].mark}") else "")
+    if rng.below(2) == 0 { continue }
+    wait(1100ms)
+    shown = first_tap.map(it => game.hall.after_move(expected.offered(it) else panic("no move")))
+    expect has_exactly(tab, ".seat .worn", clothes_in(shown else game.hall))
+    expect tab.count(css(".overlay .ghost"))
+      == Int(shown is some(hall) and hall.your_seat != game.hall.your_seat)
+    expect tab.count(
+      css("[data-mark='{game.hall.seats[game.hall.your_seat].mark}'][aria-label^='You,']")
+    ) == 1
+  }
+
+  expect trades >= 3
 }
