@@ -95,3 +95,15 @@ aside :global(h3) { margin: 0; font-size: 1.05rem }
 @media (max-width: 22.4rem) {
   h1 { flex-basis: 100%; padding-top: 0.6rem }
 }
+
+/* On a phone on its side, the stage fills the first screen, with the tray beside the hall. */
+@media (max-width: 66rem) and (max-height: 30rem) and (orientation: landscape) {
+  .palace { --header-height: 2.75rem }
+  header { min-height: var(--header-height) }
+  main { grid-template-areas: "stage" "introduction" "notes" }
+
+  .stage {
+    grid-template: auto minmax(0, 1fr) / minmax(0, 1fr) min(20rem, 44%);
+    height: calc(100svh - var(--header-height));
+  }
+}

@@ -54,3 +54,7 @@ svg {
     margin: 0.25rem 0 1rem;
   }
 }
+
+@media (max-width: 66rem) and (max-height: 30rem) and (orientation: landscape) {
+  svg { height: 100%; max-height: none; margin: 0; padding-bottom: 0.25rem }
+}

@@ -105,6 +105,38 @@ test "from 1280 by 600 up, every seat's explanation is wholly in view, with the 
   }
 }
 
+test "on a phone on its side, each room opens with its whole hall, the bag and the controls in view" {
+  set_time_limit(120s)
+  size = each((844, 390), (932, 430), (667, 375), (844, 330))
+  tab = open_phone()
+  tab.resize(size.0, size.1)
+  for index, room in rooms {
+    enter(tab, index + 1)
+    expect tab.count(css(".seat")) == room.hall.seats.size
+    expect_in_view(tab, ".seat, .you, .arcade, .countdown", size)
+    expect_in_view(tab, ".handle, .pocket, .controls button, .remarks", size, frames: ".bar")
+    expect not tab.bounding_box(css(".floor svg")).overlaps(tab.bounding_box(css(".bar")))
+
+    // No seat is too small for a finger.
+    expect tab.bounding_box(css("[data-mark=A] .target")).width >= 40.0
+  }
+
+  expect not tab.overflows_horizontally(css("html"))
+}
+
+test "on a phone on its side, the verdict and the next room are in view too" {
+  set_time_limit(120s)
+  size = each((844, 390), (667, 375))
+  tab = open_phone()
+  tab.resize(size.0, size.1)
+  dress_the_duke(tab)
+  expect_in_view(tab, ".seat, .verdict > *", size)
+  tab.tap("Next room")
+  expect_in_view(tab, ".seat, .pocket, .controls button", size)
+  run_out_of_time(tab, rooms[1])
+  expect_in_view(tab, ".seat, .verdict > *", size)
+}
+
 test "no run of clicks and reloads breaks the page" {
   set_time_limit(300s)
   open_tab("/").run_random_steps(150)

@@ -81,3 +81,7 @@
   .wall { padding-top: 0.4rem }
   .arcade { height: 2.9rem }
 }
+
+@media (max-width: 66rem) and (max-height: 30rem) and (orientation: landscape) {
+  .arcade { height: 2rem }
+}

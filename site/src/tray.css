@@ -72,3 +72,20 @@
   .tray { grid-template: "bag" "controls" "remarks" / minmax(0, 1fr); justify-items: center; gap: 0.5rem }
   .remarks { min-height: 2.6em; text-align: center }
 }
+
+@media (max-width: 66rem) and (max-height: 30rem) and (orientation: landscape) {
+  .bar { grid-area: 1 / 2 / span 2; display: grid; border-left: 1px solid #dcc9a4; overflow-y: auto }
+
+  .tray {
+    grid-template: "bag" auto "controls" auto "remarks" 1fr / minmax(0, 1fr);
+    place-items: start center;
+    gap: 0.6rem;
+    padding: 1.75rem 0.4rem 0.4rem;
+    border: none;
+  }
+
+  .bag { gap: 0.2rem }
+  .pocket { --icon-size: min(2.9rem, 6vw); height: 4.4rem; font-size: min(0.72rem, 1.7vw) }
+  .controls { justify-content: center }
+  .remarks { text-align: center }
+}

@@ -6,7 +6,7 @@ import ./wardrobe { GarmentIcon }
 import ./wording { capitalized, garment_name }
 
 pub view Tray(on.finish) {
-  <div>
+  <div class="bar">
     if session.has_verdict {
       <Verdict>
         <SecondThoughts/>

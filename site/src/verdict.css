@@ -26,3 +26,10 @@ h3 { font-size: 1.45rem; line-height: 1.15 }
   .verdict { flex-wrap: wrap; justify-content: center; padding-block: 0.75rem }
   .choices { flex-basis: 100%; justify-content: center }
 }
+
+@media (max-width: 66rem) and (max-height: 30rem) and (orientation: landscape) {
+  .verdict { flex-flow: column; justify-content: center; padding: 0.4rem; border: none; text-align: center }
+  .portrait { height: min(6.3rem, 20svh) }
+  .words, .choices { flex: none }
+  .choices { justify-content: center }
+}
