@@ -11,3 +11,13 @@ test "the first room shows its guests, what they wear and whom they watch" {
   expect tab.count(css("[data-mark=D] .worn[data-style=dandy]")) == 3
   expect tab.count(css(".sightline")) == 12
 }
+
+test "the legend and the help both explain a dotted arrow and the two taps" {
+  tab = open_tab("/")
+  dotted = "A dotted arrow points to an empty chair, which doesn't count until you sit in it."
+  expect tab.has_text(css(".inspector"), dotted)
+  expect tab.has_text(css(".inspector"), "one tap previews a move and a second makes it")
+  tab.click("How to play")
+  expect tab.has_text(css("dialog"), dotted)
+  expect tab.has_text(css("dialog"), "it takes two taps: the first previews the move")
+}

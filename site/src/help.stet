@@ -19,11 +19,17 @@ pub view Help(on.close) {
       " something in your bag for what a neighbor is wearing, or " <b>"change seat"</b>
       " to any empty chair. Your neighbors are in the six seats around yours. What they take off goes in your bag, and you can trade that too."
     </p>
+    <p>
+      "Point at a move to see its effect first. On a touch screen it takes " <b>"two taps"</b>
+      ": the first previews the move, and a second on the same seat makes it."
+    </p>
     <h3>"Then everyone copies at once"</h3>
     <p>
       "Each guest looks along their arrows, and puts on any hat, outfit or shoes that "
       <b>"more than half"</b>
-      " of those people are wearing. You count while you're in a chair that they watch."
+      " of those people are wearing. You count while you're in a chair that they watch. A "
+      <b>"dotted arrow"</b>
+      " points to an empty chair, which doesn't count until you sit in it."
     </p>
     <div class="examples">
       <Example hats={[:bedtime, :noble, :bedtime]}>"Two of three: copied"</Example>

@@ -48,9 +48,18 @@ view Legend() {
       "Guests copy any garment that's worn by more than half of the people their arrows point to."
     </li>
     <li>
+      <svg viewBox="0 0 40 20" aria-hidden="true">
+        <path d="M3 10H36" stroke-dasharray="1 6"/>
+        <path d="M29 4L36 10L29 16"/>
+      </svg>
+      "A dotted arrow points to an empty chair, which doesn't count until you sit in it."
+    </li>
+    <li>
       <span class="thought"><GarmentIcon garment={pajamas.garment(:hat)}/></span>
       "A bubble shows what someone is about to copy."
     </li>
   </ul>
-  <p class="aside">"Point at a guest, or tap one, to see what they see."</p>
+  <p class="aside">
+    "Point at a guest, or tap one, to see what they see. By touch, one tap previews a move and a second makes it."
+  </p>
 }

@@ -102,6 +102,7 @@ test "from 1280 by 600 up, every seat's explanation is wholly in view, with the 
 
     tab.hover(css("h1"))
     expect_in_view(tab, ".inspector > *", size, frames: "main, aside")
+    expect_in_view(tab, ".story, .tip", size, frames: "main, .introduction")
   }
 }
 
