@@ -25,17 +25,19 @@ header button:hover { background: #ffffff22; color: white }
 h1 { flex: 1; margin: 0; color: var(--gold); font-size: 1.6rem; font-weight: 600; line-height: 1.1 }
 h1 i { color: #cfc0ee; font-size: 0.75em; font-weight: 400 }
 
-/* A mouse can't scroll to an explanation without leaving its seat, so if the column beside the
-   stage is short of room, it's the introduction that gives way. */
 main {
   display: grid;
   grid-template:
     "stage introduction" minmax(0, auto)
-    "stage notes" minmax(min-content, 1fr) / minmax(0, 1fr) var(--notes-width, 20rem);
+    "stage notes" minmax(var(--notes-height, 0), 1fr) / minmax(0, 1fr) var(--notes-width, 20rem);
   border-radius: 1rem;
   background: var(--parchment);
   overflow: clip;
 }
+
+/* A mouse can't scroll to an explanation without leaving its seat, so if the column beside the
+   stage is short of room, it's the introduction that gives way. */
+main.explaining { --notes-height: min-content }
 
 .stage {
   grid-area: stage;
@@ -70,6 +72,7 @@ aside {
   align-content: start;
   gap: 0.9rem;
   padding: 0.9rem 1.1rem;
+  overflow-y: auto;
 }
 
 aside :global(h3) { margin: 0; font-size: 1.05rem }

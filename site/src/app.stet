@@ -35,7 +35,7 @@ view Page() {
     }
   >
     <Masthead/>
-    <main>
+    <main class.explaining={session.pointed is not none}>
       <Introduction/>
       <div class="stage">
         <Procession/>

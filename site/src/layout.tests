@@ -106,6 +106,15 @@ test "from 1280 by 600 up, every seat's explanation is wholly in view, with the 
   }
 }
 
+test "where the column can't hold everything, the tip gives way only to an explanation" {
+  size = (1100, 600)
+  tab = open_tab("/")
+  tab.resize(size.0, size.1)
+  expect_in_view(tab, ".story, .tip", size, frames: "main, .introduction")
+  tab.hover(css("[data-mark=C]"))
+  expect_in_view(tab, ".inspector > *", size, frames: "main, aside")
+}
+
 test "on a phone on its side, each room opens with its whole hall, the bag and the controls in view" {
   set_time_limit(120s)
   size = each((844, 390), (932, 430), (667, 375), (844, 330))
