@@ -2,7 +2,7 @@
 
 A puzzle about imitation, in twelve rooms. You have come to a coronation in a nightcap, striped pajamas and slippers. It's too late to change, so get every guest dressed like you before the monarch arrives.
 
-Pick a garment from your bag and then a neighbor to trade with, or choose an empty chair to move to. Arrows show whom each guest watches, and bubbles show what they're about to copy. Point at a move, or tap it once, to see its effect before you make it. Undo and hints are free, and your best score in each room is kept in the browser.
+Pick a garment from your bag and then a neighbor to trade with, or choose an empty chair to move to. Arrows show whom each guest watches, and are dotted if that's an empty chair. Bubbles show what they're about to copy. Point at a move, or tap it once, to see its effect before you make it. Undo and hints are free, and your best score in each room is kept in the browser.
 
 It's a page of HTML and SVG, written in Stet. Stet's pages are experimental, and this one has been tried only in Chromium. It needs Node 22.15 or later to run.
 
@@ -50,6 +50,10 @@ Where both are silent, this page decides:
 - Every room is open from the start. A reload keeps your scores and your room, and starts that room again. Tabs share their scores, and a new one opens in the room that was entered last.
 - A saved best that no game could give, because it's below par or past the deadline, counts as no score. The other rooms keep theirs.
 - A move counts as soon as it's made, even if you act again while its garments are flying. A win is recorded then too. The last round does happen, so "would have copied" waits until it has landed.
+- A tap away from the seats also ends a finger's preview, and so does pointing at a seat with the mouse or tabbing to another. A pen acts as a mouse does.
+- While garments are flying, a first tap marks its seat at once. The preview follows when they land, as a mouse's does.
+- Undoing a restart brings back the game, but not a hint or a garment that you'd picked.
+- If the column beside the hall can't hold everything, the story and the tip give way while you point at a seat.
 - A move's tune stops when you mute it, undo, restart, change room or move again.
 - Once the page has loaded, it needs no connection. Without one, it may pause while it works out a hint.
 
@@ -65,6 +69,11 @@ Moves and rounds:
 - Nobody copies a garment that they haven't seen, and once you look ordinary no round can spoil it.
 - A game plays every such move until it's won or the deadline comes, and none after that. Each is followed by exactly one round, and a refused move changes nothing.
 - A game is won exactly when every guest is dressed like you, and is lost only when the moves have run out. A room's game has three more moves than its par.
+
+Undo and taps:
+
+- Straight after a restart or a move, Undo gives back the very game that was there before, even a won or lost one. A restart begins the room's game anew, and with no move made it changes nothing. That further Undos go on in order, and that no score changes, is only tested.
+- A tap makes a move exactly when the finger has already chosen that move on that seat, and doing so uses the choice up. Any other tap only chooses the move that it's offered, if any. Telling a finger from a mouse, drawing the preview and ending it at the right times are only tested.
 
 Bubbles and reports:
 
@@ -95,12 +104,13 @@ A win that's about to be recorded is checked to be from par to the deadline. Tha
 - **Hints are the best advice.** They're compared with the model in all twelve rooms, after every first move, and after slips that leave at most six moves. In between, the tests only check that following them wins.
 - **Tips.** tips.tests holds each tip against every way of winning its room in par, or for the Cloakroom plays it out. A tip may not describe a slower win.
 - **All that the page shows and does:** the drawings, arrows, tallies, total of crowns, undo, keys and saving. Page tests read these back, and play all twelve rooms through. In every room, they compare the bubbles and the report with what the guests are then drawn in.
-- **Phones.** A room is won by tapping each part of a seat, scrolling changes nothing, and every control fits a screen that's 320 pixels wide. That's in Chromium's imitation of a touch screen, and not on a real phone.
+- **Explanations.** Every seat's is in view in every room, at 1280 by 600 and two taller sizes. Around each room's last move, what guests are said to copy is compared with the round.
+- **Phones.** A room is won by tapping each part of a seat, scrolling changes nothing, and long random runs of taps are compared with the rules above. Every control fits a screen that's 320 pixels wide, and every room fits four sizes of phone on its side. That's in Chromium's imitation of a touch screen, and not on a real phone.
 - **Playing offline.** site/test/offline.mjs loads the built site, stops its server and uses each control.
 - **Acting in midair.** Moves, undos, restarts, hints, reloads and changes of room are tried during an ordinary, a winning and a losing round, and in long random runs. The page is compared with a plain stack of games after each step.
-- **Nothing goes stale.** Four `tested claim`s in session.stet are checked after every event of a page test: the round on show, the hint, the seat that's pointed at and Undo all belong to the game in play.
+- **Nothing goes stale.** Six `tested claim`s in session.stet are checked after every event of a page test: the round on show, the hint, the seat that's pointed at and the move that a finger has chosen all belong to the game in play, which can be undone if it has a move and is the room's new game if it hasn't.
 
-The look and the animation were checked from screenshots. The notes are counted by tests, but nobody has listened to them.
+The look and the animation were checked from screenshots. No test covers the style that stops two taps from zooming. The notes are counted by tests, but nobody has listened to them.
 
 ## The code
 
@@ -108,7 +118,7 @@ The page is all in site/src, where a view's styles are in the .css file beside i
 
 | Files | What they have |
 |-|-|
-| garments, hall, game | The rules and their claims |
+| garments, hall, game, attempts, pointing | The rules and their claims |
 | plan, room, palace, cast | The twelve rooms, and who is in them |
 | solver, advice | The search behind par and hints |
 | turn, wording, geometry, progress | What the page says, where it draws it, and what it saves |
