@@ -25,6 +25,9 @@ From the owner, and these must always hold:
 
 - A finger never makes a move that it hasn't first chosen by a tap on the same seat, and the move made is the one that was previewed.
 - Restart and then Undo leaves the game and every score exactly as they were.
+- Every kind and number gives a party that can be won in its par, and no faster. It's enough that "no faster" is tested.
+- A kind and number always give the same hall, bag and par, for every player, on any day, whatever was played before.
+- Playing a party never changes the score of another party or of any room.
 
 Also from the owner:
 
@@ -38,6 +41,7 @@ Also from the owner:
 - It's enough that a hint's "shortest" and "too late" are tested, and not proved.
 - In a window of 1280 by 600 or more, a seat's explanation is wholly in view while you point at it. Once the monarch has arrived, it says what a guest "would have copied".
 - On a phone on its side, the whole hall, the bag and the controls are in view together. The story and the tip may need scrolling.
+- At 390 by 800, Undo, Restart and Hint are wholly in view in every room and party.
 
 Where both are silent, this page decides:
 
@@ -56,6 +60,34 @@ Where both are silent, this page decides:
 - If the column beside the hall can't hold everything, the story and the tip give way while you point at a seat.
 - A move's tune stops when you mute it, undo, restart, change room or move again.
 - Once the page has loaded, it needs no connection. Without one, it may pause while it works out a hint.
+
+### Parties
+
+A party is a room that the page makes up from a kind and a number from 1 to 999999, such as Reception 17. From the owner:
+
+| Kind | Guests | Par | Your garments that no guest starts in |
+|-|-|-|-|
+| Tea Party | 5 or 6 | 3 or 4 | At least one |
+| Reception | 7 or 8 | 5 or 6 | At least two |
+| Ball | 8 to 10 | 7 or 8 | All three |
+
+- Nobody would change clothes until you interfere. Each guest watches two to four neighboring seats, at least two of them guests'. There's a chair to move to, and the bag has at most five garments. Parties differ in seating and in who watches whom.
+- All the rules above apply. A party has a line of story, and in place of a tip it shows your best there, if any, and "Copy link".
+- The list of rooms has "Parties", in reach without scrolling. There, "Today" has one of each kind, numbered by your local date as YYMMDD as of opening the list. "Recent" has the last five different parties entered, newest first. Both show the crowns earned.
+- You can choose a kind and type a number, whose surrounding spaces and leading zeros are ignored. Anything else gets "Parties are numbered from 1 to 999999." Neither that, nor midnight, nor choosing the party that you're in disturbs the game.
+- "Surprise me" enters a random party of the chosen kind that you haven't won, and so does "Another party" after a party's win. Only the Throne Room gets the monarch's closing words, and its win also offers the parties.
+- A party should be ready within three seconds on a laptop. Meanwhile the page says that the guests are arriving, and if you choose somewhere else, that later choice wins. Parties work offline, where the page may pause.
+- In a party the address ends like `?party=tea-17`, `?party=reception-17` or `?party=ball-17`, and in a room it names no party. "Copy link" copies the whole address and says so, or shows it if the browser refuses.
+- A link opens its party, whatever was entered last. A link to no valid party opens the usual room, and says "There is no such party." Reloads and new tabs treat a party as any room.
+- Each party keeps its own best, as a room does. The palace's total stays out of 36.
+
+Where the owner is silent, this page decides:
+
+- The game in hand is put out of sight and reach while guests arrive. If you choose it again before they have, it's as you left it.
+- A party counts as entered once its guests have arrived, whether you chose it or followed a link. A reload or a new tab doesn't enter it again, so neither reorders "Recent".
+- The "usual room" is the one that the plain address would open, which may be a party. A link's number is read as a typed one is.
+- Changing room or party adds no step to the browser's Back button.
+- In a party, the list opens at "Parties", with that party's kind chosen.
 
 ## What's proved
 
