@@ -78,6 +78,6 @@ view Introduction() {
   <div class="introduction">
     <h2>{session.room.name}</h2>
     <p class="story">{session.room.story}</p>
-    <p class="tip">{session.room.tip}</p>
+    if session.room.tip is some(tip) { <p class="tip">{tip}</p> }
   </div>
 }

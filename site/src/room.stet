@@ -7,8 +7,8 @@ pub const spare_moves = 3
 
 pub const most_crowns = 3
 
-// `par` is the fewest moves that can win the room.
-pub data Room { name: Text, story: Text, tip: Text, par: u8, hall: Hall }
+// `par` is the fewest moves that can win the room. A party has no tip.
+pub data Room { name: Text, story: Text, tip: Text?, par: u8, hall: Hall }
 
 pub fn Room.deadline(self) -> Size { Int(@par) + spare_moves }
 
