@@ -33,10 +33,10 @@ pub view Directory(on.close) {
         >
           <Sketch hall={room.hall}/>
           <strong>"{index + 1}. {room.name}"</strong>
-          <Crowns count={progress.crowns(room)}/>
+          <Crowns count={progress.crowns(room.card())}/>
           <small>
             "Par {room.par}"
-            if progress.best(room) is some(best) { ", your best {best}" }
+            if progress.best(room.card()) is some(best) { ", your best {best}" }
           </small>
         </button>
       }

@@ -16,7 +16,7 @@ const standby_number = 0
 
 // It uses nothing but the kind and the number, so they always give the same room.
 pub fn host(party: Party) -> Room {
-  claim result.name == party.name() and result.par == party.par()
+  claim result.card() == party.card()
   claim is_won_in(result.hall, result.par) and result.hall.after_imitation() == result.hall
 
   hall = hall_for(party, most_drafts)

@@ -1,4 +1,5 @@
 import ./model { plain_par }
+import ./party { party_named }
 import ./solver { Solver }
 
 test "each room can be won in its par, and no faster" {
@@ -18,6 +19,10 @@ test "a search of every move, which shares no code with the solver, finds the sa
 
 test "no two rooms have one name, or they would share a score" {
   expect Set.of(rooms.map(room => room.name)).size == rooms.size
+}
+
+test "no room has a party's name, or they would share a score" {
+  expect rooms.all(room => party_named(room.name) is none)
 }
 
 test "nobody changes clothes until you interfere" {
@@ -42,5 +47,5 @@ test "every letter in a plan is a guest, and there's always a chair to move to" 
 }
 
 test "par earns three crowns, one move more earns two, and any other win earns one" {
-  expect [4, 5, 6, 7].map(moves => cloakroom.crowns_for(moves)) == [3, 2, 1, 1]
+  expect [4, 5, 6, 7].map(moves => cloakroom.card().crowns_for(moves)) == [3, 2, 1, 1]
 }

@@ -2,6 +2,7 @@
 import json { Json }
 import time
 import unicode
+import ./room { Scorecard }
 
 pub const last_number = 999_999
 
@@ -34,6 +35,8 @@ pub fn Party.par(self) -> u8 {
 
   @kind.lower_par + u8(@number % 2)
 }
+
+pub fn Party.card(self) -> Scorecard { Scorecard { name: @name(), par: @par() } }
 
 pub fn parse_number(typed: Str) -> PartyNumber? {
   PartyNumber.of(try unicode.trim(typed).parse_digits(10))

@@ -1,48 +1,90 @@
-// What's remembered between visits: the best score in each room, and where you left off.
+// What's remembered between visits: the best score in each room or party, and where you left off.
 import json { Json }
 import ./palace { rooms }
-import ./room { Room }
+import ./party { Kind, Party, PartyNumber, last_number }
+import ./room { Scorecard }
+
+const most_recent = 5
 
 // Rooms are known by name, so that a later version can put them in another order. The scores are
 // private, since saved text can hold any number and only `best` knows which to believe.
-pub type Progress { fewest_moves: Map<Text, Int> = Map(), pub last_room: Text = "" }
+pub type Progress {
+  fewest_moves: Map<Text, Int> = Map(),
+  pub last_room: Text = "",
+  pub readonly recent: List<Party> = [],
+}
 
 pub Progress is Json
 
 pub fn Progress.new() -> Progress { Progress {} }
 
 // A saved score that no game in the room could give counts as none.
-pub fn Progress.best(self, room: Room) -> Int? {
+pub fn Progress.best(self, card: Scorecard) -> Int? {
   claim every moves: Int {
     (result == some(moves))
-      == (@fewest_moves.get(room.name) == some(moves) and room.par <= moves <= room.par + 3)
+      == (@fewest_moves.get(card.name) == some(moves) and card.par <= moves <= card.par + 3)
   }
 
-  moves = try @fewest_moves.get(room.name)
-  if room.is_possible_score(moves) { moves } else { none }
+  moves = try @fewest_moves.get(card.name)
+  if card.is_possible_score(moves) { moves } else { none }
 }
 
-pub fn Progress.record_win(edit self, room: Room, moves: Int) {
-  require room.is_possible_score(moves)
-  claim @best(room) == some(min(moves, old @best(room) else moves))
+pub fn Progress.record_win(edit self, card: Scorecard, moves: Int) {
+  require card.is_possible_score(moves)
+  claim @best(card) == some(min(moves, old @best(card) else moves))
 
   // Whatever was saved before, a win is never shown as worse than it was, or as better than par.
-  claim @best(room) is some(best) and room.par <= best <= moves
+  claim @best(card) is some(best) and card.par <= best <= moves
 
   // No other room gains, loses or changes a score, and you haven't left this one.
   claim every other: Text {
-    other == room.name or @fewest_moves.get(other) == old @fewest_moves.get(other)
+    other == card.name or @fewest_moves.get(other) == old @fewest_moves.get(other)
   }
 
-  claim @last_room == old @last_room
+  claim @last_room == old @last_room and @recent == old @recent
 
-  @fewest_moves[room.name] = min(moves, @best(room) else moves)
+  @fewest_moves[card.name] = min(moves, @best(card) else moves)
 }
 
-pub fn Progress.crowns(self, room: Room) -> Int {
-  claim result == if @best(room) is some(moves) { room.crowns_for(moves) } else { 0 }
+pub fn Progress.crowns(self, card: Scorecard) -> Int {
+  claim result == if @best(card) is some(moves) { card.crowns_for(moves) } else { 0 }
 
-  @best(room).map(moves => room.crowns_for(moves)) else 0
+  @best(card).map(moves => card.crowns_for(moves)) else 0
 }
 
-pub fn Progress.total_crowns(self) -> Int { rooms.sum(room => @crowns(room)) }
+pub fn Progress.total_crowns(self) -> Int { rooms.sum(room => @crowns(room.card())) }
+
+pub fn Progress.attend(edit self, party: Party) {
+  claim @last_room == party.name() and identical(@fewest_moves, old @fewest_moves)
+
+  // It's now the newest, and the four latest others follow in the order that they had.
+  spec earlier = (old @recent).filter(other => other != party)
+  claim @recent == [party] + earlier[..min(earlier.size, 4)]
+
+  @last_room = party.name()
+  @recent = [party] + @recent.filter(other => other != party)
+  @recent.truncate(most_recent)
+}
+
+// The first party of a kind that you haven't won, counting up from `start` and then down from it.
+pub fn Progress.unwon_party(self, kind: Kind, start: PartyNumber) -> Party? {
+  claim if result is some(party) {
+    party.kind == kind and @best(party.card()) is none
+  } else {
+    every number in 1..=999_999 { @has_won(kind, number) }
+  }
+
+  for number in start..=last_number {
+    if not @has_won(kind, number) { return Party { kind, number } }
+  }
+
+  for number in reverse 1..start {
+    if not @has_won(kind, number) { return Party { kind, number } }
+  }
+
+  none
+}
+
+fn Progress.has_won(self, kind: Kind, number: PartyNumber) -> Bool {
+  @best(Party { kind, number }.card()) is not none
+}

@@ -10,6 +10,11 @@ pub const most_crowns = 3
 // `par` is the fewest moves that can win the room. A party has no tip.
 pub data Room { name: Text, story: Text, tip: Text?, par: u8, hall: Hall }
 
+// All that's needed to keep a room's score. A party has one before its hall has been made.
+pub data Scorecard { name: Text, par: u8 }
+
+pub fn Room.card(self) -> Scorecard { Scorecard { name: @name, par: @par } }
+
 pub fn Room.deadline(self) -> Size { Int(@par) + spare_moves }
 
 pub fn Room.new_game(self) -> Game {
@@ -19,9 +24,11 @@ pub fn Room.new_game(self) -> Game {
   Game(@hall, @deadline())
 }
 
-pub fn Room.is_possible_score(self, moves: Int) -> Bool { @par <= moves <= @deadline() }
+pub fn Scorecard.is_possible_score(self, moves: Int) -> Bool {
+  @par <= moves <= Int(@par) + spare_moves
+}
 
-pub fn Room.crowns_for(self, moves: Int) -> Int {
+pub fn Scorecard.crowns_for(self, moves: Int) -> Int {
   claim if moves == @par { result == 3 }
   claim if moves == @par + 1 { result == 2 }
   claim if moves > @par + 1 { result == 1 }

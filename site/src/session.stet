@@ -163,7 +163,7 @@ action sweep(time: Duration) {
 }
 
 fn record_win() {
-  (won, moves) = (copy @room, @game.moves.size)
+  (won, moves) = (@room.card(), @game.moves.size)
   @saved.change(it => it.record_win(won, moves))
 }
 

@@ -5,7 +5,7 @@ import ./session
 pub view Verdict(children: view()) {
   has_won = session.game.outcome() == :won
   moves = session.game.moves.size
-  crowns = session.room.crowns_for(moves)
+  crowns = session.room.card().crowns_for(moves)
 
   <div class="verdict" class.won={has_won}>
     <div class="portrait">
