@@ -20,6 +20,9 @@
 :root, body { background: var(--night) }
 h1, h2, h3 { font-family: var(--font-heading); letter-spacing: 0 }
 
+/* At the foot of a phone, a toast would cover the controls. */
+.toasts { --toasts-inset: 3.5rem 0.5rem auto auto }
+
 @media (prefers-reduced-motion: reduce) {
   *, ::before, ::after { animation: none !important; transition: none !important }
 }

@@ -39,6 +39,22 @@ main {
    stage is short of room, it's the introduction that gives way. */
 main.explaining { --notes-height: min-content }
 
+main.arrivals {
+  display: flex;
+  flex-direction: column;
+  justify-content: center;
+  align-items: center;
+  gap: 0.5rem;
+  min-height: calc(100dvh - 4.5rem);
+}
+
+/* Most parties are ready before this has had time to show. */
+.arrivals > * { margin: 0; animation: appear 0.5s ease-in }
+
+@keyframes appear {
+  from { opacity: 0 }
+}
+
 .stage {
   grid-area: stage;
   display: grid;

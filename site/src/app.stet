@@ -1,11 +1,14 @@
 import icons { Icon }
 import widgets/shortcuts
+import widgets/toasts
 import ./commands
 import ./directory { Directory }
 import ./floor { Floor }
 import ./help { Help }
 import ./inspector { Inspector }
+import ./link
 import ./palace { rooms }
+import ./party { Party }
 import ./procession { Procession }
 import ./session
 import ./sound
@@ -29,27 +32,39 @@ view Page() {
     role="presentation"
     on.click={session.lift_finger()}
     on.keydown={
-      if @overlay is none and @listener.press(event, commands.all) is some(chosen) {
+      if @overlay is none and session.awaited is none and @listener.press(event, commands.all) is some(chosen) {
         commands.run(chosen)
       }
     }
   >
     <Masthead/>
-    <main class.explaining={session.pointed is not none}>
-      <Introduction/>
-      <div class="stage">
-        <Procession/>
-        <Floor key={session.room_index}/>
-        <Tray on.finish={@overlay = :rooms}/>
-      </div>
-      <aside>
-        <Tallies hall={session.shown}/>
-        <Inspector/>
-      </aside>
-    </main>
+    if session.awaited is some(party) { <Arrivals party={party}/> } else { <Scene/> }
     if @overlay is some(:rooms) { <Directory on.close={@overlay = none}/> }
     if @overlay is some(:help) { <Help on.close={@overlay = none}/> }
+    <toasts.ToastList/>
   </div>
+}
+
+view Scene() {
+  <main class.explaining={session.pointed is not none}>
+    <Introduction/>
+    <div class="stage">
+      <Procession/>
+      <Floor key={session.room.name}/>
+      <Tray on.finish={@overlay = :rooms}/>
+    </div>
+    <aside>
+      <Tallies hall={session.shown}/>
+      <Inspector/>
+    </aside>
+  </main>
+}
+
+view Arrivals(party: Party) {
+  <main class="arrivals">
+    <h2>{party.name()}</h2>
+    <p class="story" role="status">"The guests are arriving…"</p>
+  </main>
 }
 
 view Masthead() {
@@ -57,7 +72,10 @@ view Masthead() {
     <h1>"Pajamas " <i>"at the"</i> " Coronation"</h1>
     <button class="ghost" on.click={@overlay = :rooms}>
       <Icon name={icons.castle}/>
-      "Room {session.room_index + 1} of {rooms.size}"
+      match session.destination {
+        :room(index) => "Room {index + 1} of {rooms.size}"
+        :party(_) => "Rooms & parties"
+      }
     </button>
     <button class="ghost" aria-label="How to play" on.click={@overlay = :help}>
       <Icon name={icons.circle_question_mark}/>

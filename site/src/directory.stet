@@ -24,10 +24,10 @@ pub view Directory(on.close) {
       for index, room in rooms key index {
         <button
           class="plain room"
-          aria-current={index == session.room_index}
-          autofocus={index == session.room_index}
+          aria-current={session.destination == :room(index)}
+          autofocus={session.destination == :room(index)}
           on.click={
-            if index != session.room_index { session.enter(index) }
+            session.enter(:room(index))
             on.close()
           }
         >

@@ -1,6 +1,6 @@
 import test_tabs { BrowserTab, css, open_tab, wait }
 import ./palace { rooms }
-import ./playing { Silence, choose, fidget, marks, status }
+import ./playing { Silence, choose, fidget, follow_hints, marks, status }
 import ./speaker { Speaker }
 
 with test_tabs, Speaker = Silence {}
@@ -39,12 +39,7 @@ test "following the hints wins every room in par" {
   set_time_limit(300s)
   tab = open_tab("/")
   for room in rooms {
-    for _ in 0..room.par {
-      _ = ask(tab)
-      if tab.count(css(".pocket.hinted")) > 0 { tab.click(css(".pocket:nth-child(1 of .hinted)")) }
-      choose(tab, marks(tab, ".hinted"))
-    }
-
+    follow_hints(tab, room.par)
     expect tab.texts(css(".result")) == ["You took {room.par} moves, and par is {room.par}."]
     tab.click(css(".verdict .primary"))
   }

@@ -1,5 +1,5 @@
 // Steps that the page tests share.
-import test_tabs { BrowserTab, css, open_blank_tab, wait }
+import test_tabs { BrowserTab, css, open_blank_tab, open_tab, wait }
 import ./garments { Garment, Slot, Style }
 import ./hall { Hall, Move }
 import ./room { Room }
@@ -132,4 +132,25 @@ pub fn run_out_of_time(tab: BrowserTab, room: Room) {
 pub fn enter(tab: BrowserTab, room: Int) {
   tab.click(css("header button", showing: "Room"))
   tab.click(css(".room:nth-of-type({room})"))
+}
+
+// Lets a party's guests arrive.
+pub fn let_in() { wait(100ms) }
+
+pub fn open_party(code: Str) -> BrowserTab {
+  tab = open_tab("/?party={code}")
+  let_in()
+  tab
+}
+
+// The name of the room or party, and the count of its moves.
+pub fn whereabouts(tab: BrowserTab) -> Text { tab.texts(css("main h2, .countdown span")).join(": ") }
+
+pub fn follow_hints(tab: BrowserTab, moves: Int) {
+  for _ in 0..moves {
+    tab.click("Hint")
+    wait(100ms)
+    if tab.count(css(".pocket.hinted")) > 0 { tab.click(css(".pocket:nth-child(1 of .hinted)")) }
+    choose(tab, marks(tab, ".hinted"))
+  }
 }

@@ -1,6 +1,7 @@
 // The wall of the hall. The monarch passes one window with each move, on the way to the door.
 import ./monarch { Monarch }
 import ./session
+import ./venue { Venue }
 
 pub view Procession() {
   (made, left) = (session.game.moves.size, session.game.moves_left())
@@ -9,7 +10,7 @@ pub view Procession() {
   // There's no need to dawdle once you're ready.
   reached = if session.has_verdict { deadline } else { made }
 
-  <div class="wall" style.--hue={wallpaper_hue(session.room_index)}>
+  <div class="wall" style.--hue={wallpaper_hue(session.venue)}>
     <div class="arcade" style.--bays={deadline + 1} style.--reached={reached} aria-hidden="true">
       for bay in 0..deadline {
         <div class="window" class.passed={bay < made} class.par={bay == session.room.par}></div>
@@ -31,4 +32,11 @@ pub view Procession() {
 }
 
 // The hues run from green through blue to red, since the yellows look muddy when they're this dark.
-fn wallpaper_hue(room_index: Int) -> Int { 150 + (115 + room_index * 83) % 230 }
+fn wallpaper_hue(venue: Venue) -> Int {
+  number: Int = match venue {
+    :room(index) => index
+    :party(party) => party.number + Int(party.kind)
+  }
+
+  150 + (115 + number * 83) % 230
+}

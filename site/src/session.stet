@@ -1,4 +1,5 @@
 // The game that's being played, and what the player is in the middle of doing.
+import router
 import storage
 import worker
 import ./advice { Advice, advise }
@@ -6,11 +7,15 @@ import ./attempts { Attempts }
 import ./game { Game }
 import ./garments { Garment }
 import ./hall { Hall, Move }
-import ./palace { room_named, rooms }
+import ./host { host }
+import ./palace { rooms }
+import ./party { Party, party_coded }
 import ./pointing { Pointing }
 import ./progress { Progress }
+import ./room { Room }
 import ./sound
 import ./turn { Imitation, Turn, imitations_in, turn_of }
+import ./venue { Venue, venue_named }
 import ./wording { garment_name, refusal, report, whisper }
 
 const trade_time = 450ms
@@ -21,10 +26,23 @@ pub live saved = storage.slot("progress", Progress())
 // Progress is shared by every tab, so each also keeps the name of its own room, for a reload.
 live tab_room = storage.slot("room", "", area: :session, shows_notice: false)
 
-pub var room_index: Int = room_named(@tab_room.value) else room_named(@saved.value.last_room) else 0
-pub live room = rooms[@room_index]
-pub live has_next_room = @room_index + 1 < rooms.size
-var attempts = Attempts(rooms[@room_index])
+// Where the page opens, unless a link says otherwise. If that's a party, the first room stands in
+// for it, out of sight, until its guests have arrived.
+live usual: Venue = venue_named(@tab_room.value) else venue_named(@saved.value.last_room) else :room(0)
+live usual_index: Int = if @usual is :room(index) { index } else { 0 }
+
+// The party that the address named as the page loaded.
+var linked: Party? = party_coded(router.query("party") else "")
+
+// Where the game in hand is.
+pub var venue = Venue.room(@usual_index)
+pub var room: Room = rooms[@usual_index]
+
+// The party whose guests are arriving, and that will then replace the game in hand.
+pub var awaited: Party? = @linked else @usual.as_party()
+pub live destination: Venue = if @awaited is some(party) { :party(party) } else { @venue }
+
+var attempts = Attempts(@room)
 pub live game: Game = @attempts.game
 pub live is_playing = @game.outcome() == :playing
 var last_turn: Turn? = none
@@ -94,6 +112,7 @@ tested claim if @pointed is some(seat) { 0 <= seat < @game.hall.seats.size }
 tested claim if @attention is :finger(seat, some(move)) { move_at(seat) == some(move) }
 tested claim @can_undo or @game.moves.is_empty()
 tested claim if @game.moves.is_empty() { @game == @room.new_game() }
+tested claim venue_named(@room.name) == some(@venue)
 
 // Picking a garment again puts it back.
 pub fn pick(chosen: Int) {
@@ -182,16 +201,55 @@ action ask_footman() {
   @hint = await worker.run(() => advise(start, now)) else advise(start, now)
 }
 
-pub fn enter(index: Int) {
-  @room_index = index
+// Choosing where you are keeps the game, even if you had set out for a party.
+pub fn enter(chosen: Venue) {
+  if chosen == @destination { return }
+  await_guests.stop()
+  (@awaited, @attention) = (none, :away)
+  if chosen == @venue { return record_entry() }
+
+  match chosen {
+    :room(index) => {
+      begin(chosen, rooms[index])
+      record_entry()
+    }
+    :party(party) => await_guests(party, true)
+  }
+}
+
+// A party's hall is made in a worker if there is one, as a hint is.
+action await_guests(party: Party, is_entry: Bool) {
+  restart if running
+
+  @awaited = party
+  made = await worker.run(() => host(party)) else host(party)
+  @awaited = none
+  begin(:party(party), made)
+  if is_entry { record_entry() }
+}
+
+// Following a link enters its party, but a reload or a new tab only comes back to one.
+task open_first_party {
+  party = @awaited else return
+  await_guests(party, @linked is not none and @tab_room.value != party.name())
+}
+
+fn begin(place: Venue, take its_room: Room) {
+  (@venue, @room) = (place, its_room)
   @attempts = Attempts(@room)
-  @attention = :away
   forget_turn()
-  @saved.change(it => it.last_room = rooms[index].name)
+}
+
+fn record_entry() {
+  match copy @venue {
+    :room(index) => @saved.change(it => it.last_room = rooms[index].name)
+    :party(party) => @saved.change(it => it.attend(party))
+  }
 }
 
 task keep_tab_room {
-  restart on @room_index
+  run while @awaited is none
+  restart on @venue
 
   @tab_room.set(@room.name)
 }

@@ -28,8 +28,8 @@ pub view Tray(on.finish) {
 }
 
 view Onward(on.finish) {
-  if session.has_next_room {
-    <button class="primary" autofocus on.click={session.enter(session.room_index + 1)}>
+  if session.venue is :room(index) and not session.venue.is_last_room() {
+    <button class="primary" autofocus on.click={session.enter(:room(index + 1))}>
       "Next room"
       <Icon name={icons.arrow_right}/>
     </button>

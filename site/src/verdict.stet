@@ -14,7 +14,7 @@ pub view Verdict(children: view()) {
     <div class="words" role="alert">
       if has_won {
         <h3>"Perfectly ordinary " <Crowns count={crowns}/></h3>
-        <p class="quote">{praise(crowns, not session.has_next_room)}</p>
+        <p class="quote">{praise(crowns, session.venue.is_last_room())}</p>
         <p class="result">"You took {moves} moves, and par is {session.room.par}."</p>
       } else {
         <h3>"You have been noticed"</h3>

@@ -1,0 +1,79 @@
+import test_tabs { css, open_tab, wait }
+import ./host { host }
+import ./party { Kind, Party }
+import ./playing {
+  Silence, bag, clothes_in, enter, follow_hints, has_exactly, let_in, open_party, whereabouts,
+}
+import ./speaker { Speaker }
+import ./wording { capitalized, garment_name, seat_label }
+
+with test_tabs, Speaker = Silence {}
+
+const library = "The Library: 0 made, par 4"
+
+// The page makes its hall in JavaScript, and this test makes it in native code.
+test "a link says that the guests are arriving, and then shows the party that `host` makes" {
+  party = Party { kind: each(Kind.all), number: each(17, 999_999) }
+  room = host(party)
+  tab = open_tab("/?party={party.code()}")
+  expect tab.texts(css("main > *")) == [party.name(), "The guests are arriving…"]
+  let_in()
+  expect whereabouts(tab) == "{party.name()}: 0 made, par {room.par}"
+  expect tab.texts(css(".story")) == [room.story]
+  expect has_exactly(tab, ".seat .worn", clothes_in(room.hall))
+  expect bag(tab) == room.hall.bag.map(it => capitalized(garment_name(it)))
+  for i, seat in room.hall.seats {
+    expect tab.attribute(css("[data-mark='{seat.mark}']"), "aria-label") == seat_label(room.hall, i)
+  }
+}
+
+test "a link opens its party whatever was entered last, and a room's address names no party" {
+  tab = open_tab("/")
+  enter(tab, 6)
+  tab.visit("/?party=tea-017&from=ada")
+  let_in()
+  expect whereabouts(tab) == "Tea Party 17: 0 made, par 4" and tab.address() == "/?party=tea-17"
+  expect tab.count(css(".toast")) == 0
+  enter(tab, 6)
+  expect tab.address() == "/"
+  tab.reload()
+  expect whereabouts(tab) == library and tab.address() == "/"
+}
+
+test "a link to no party opens the usual room, and says so" {
+  enter(open_tab("/"), 6)
+  tab = open_party(each("ball-0", "picnic-3", "tea", ""))
+  expect whereabouts(tab) == library and tab.address() == "/"
+  expect tab.is_visible("There is no such party.") and tab.count(css(".toast")) == 1
+}
+
+test "the usual room may itself be a party" {
+  _ = open_party("tea-3")
+  tab = open_party("picnic-3")
+  expect whereabouts(tab) == "Tea Party 3: 0 made, par 4" and tab.address() == "/?party=tea-3"
+  expect tab.is_visible("There is no such party.")
+}
+
+test "a reload starts a party again, and a new tab opens wherever was entered last" {
+  first = open_party("tea-3")
+  follow_hints(first, 1)
+  second = open_tab("/")
+  let_in()
+  expect whereabouts(second) == "Tea Party 3: 0 made, par 4" and second.address() == "/?party=tea-3"
+  enter(second, 6)
+  expect whereabouts(first) == "Tea Party 3: 1 made, par 4"
+  first.reload()
+  let_in()
+  expect whereabouts(first) == "Tea Party 3: 0 made, par 4" and first.is_disabled("Undo")
+  expect whereabouts(open_tab("/")) == library
+}
+
+test "a room that's chosen while a reload waits for its guests is entered, even the first" {
+  tab = open_party("tea-3")
+  tab.reload()
+  expect tab.is_visible("The guests are arriving…")
+  enter(tab, 1)
+  wait(10s)
+  expect whereabouts(tab) == "The Cloakroom: 0 made, par 4" and tab.address() == "/"
+  expect open_tab("/").is_visible("Room 1 of 12")
+}
