@@ -2,7 +2,7 @@ import icons { Icon }
 import widgets/shortcuts
 import widgets/toasts
 import ./commands
-import ./directory { Directory }
+import ./directory { Directory, Wing }
 import ./floor { Floor }
 import ./help { Help }
 import ./inspector { Inspector }
@@ -18,7 +18,7 @@ import ./tray { Tray }
 
 with Speaker = WebAudio {}
 
-type Overlay = rooms | help
+type Overlay = directory(Wing) | help
 
 var overlay: Overlay? = none
 
@@ -39,7 +39,7 @@ view Page() {
   >
     <Masthead/>
     if session.awaited is some(party) { <Arrivals party={party}/> } else { <Scene/> }
-    if @overlay is some(:rooms) { <Directory on.close={@overlay = none}/> }
+    if @overlay is some(:directory(wing)) { <Directory first_wing={wing} on.close={@overlay = none}/> }
     if @overlay is some(:help) { <Help on.close={@overlay = none}/> }
     <toasts.ToastList/>
   </div>
@@ -51,7 +51,7 @@ view Scene() {
     <div class="stage">
       <Procession/>
       <Floor key={session.room.name}/>
-      <Tray on.finish={@overlay = :rooms}/>
+      <Tray on.finish={@overlay = :directory(:rooms)}/>
     </div>
     <aside>
       <Tallies hall={session.shown}/>
@@ -70,7 +70,7 @@ view Arrivals(party: Party) {
 view Masthead() {
   <header>
     <h1>"Pajamas " <i>"at the"</i> " Coronation"</h1>
-    <button class="ghost" on.click={@overlay = :rooms}>
+    <button class="ghost" on.click={@overlay = :directory(if session.destination is :room(_) { :rooms } else { :parties })}>
       <Icon name={icons.castle}/>
       match session.destination {
         :room(index) => "Room {index + 1} of {rooms.size}"

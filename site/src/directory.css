@@ -3,6 +3,11 @@ header { display: flex; align-items: center; gap: 1rem }
 h2 { flex: 1; margin: 0; font-size: 1.6rem }
 .total { margin: 0 }
 
+/* Only the panel scrolls, and the top is fixed, so the tabs stay in view and in place. */
+.directory[open] { display: flex; flex-direction: column; gap: 0.6rem; margin-top: 1rem; max-height: calc(100dvh - 2rem) }
+.directory > :global(*) { flex: none; margin: 0 }
+.directory > .wing { flex: auto; min-height: 0; margin: -0.25rem; padding: 0.25rem; overflow-y: auto }
+
 .rooms {
   display: grid;
   grid-template-columns: repeat(auto-fill, minmax(min(10.5rem, 45%), 1fr));

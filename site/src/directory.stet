@@ -1,47 +1,72 @@
-// The list of rooms, with the crowns that you've won in each.
+// The list of rooms and parties, with the crowns that you've won in each.
 import icons { Icon }
+import locale
 import widgets/dialog
+import widgets/tabs
 import ./garments { Attire, Style }
 import ./geometry { extent, feet_at }
 import ./hall { Hall }
-import ./monarch { Crowns }
 import ./palace { rooms }
+import ./parties { Parties }
 import ./room { most_crowns }
+import ./score { Score }
 import ./session
 
-pub view Directory(on.close) {
-  progress = session.saved.value
+pub table Wing | title: Str {
+  rooms        | "Rooms"
+  parties      | "Parties"
+}
+
+pub view Directory(first_wing: Wing, on.close) {
+  var wing = first_wing
+  var today = locale.local_date(Clock.now()) else panic("a browser knows its own time zone")
 
   <dialog.Dialog class="directory" aria-label="The palace" on.close={on.close()}>
     <header>
       <h2>"The palace"</h2>
-      <p class="total">"{progress.total_crowns()} of {rooms.size * most_crowns} crowns"</p>
+      <p class="total">
+        "{session.saved.value.total_crowns()} of {rooms.size * most_crowns} crowns"
+      </p>
       <button class="ghost icon" aria-label="Close" on.click={on.close()}>
         <Icon name={icons.x}/>
       </button>
     </header>
-    <div class="rooms">
-      for index, room in rooms key index {
-        <button
-          class="plain room"
-          aria-current={session.destination == :room(index)}
-          autofocus={session.destination == :room(index)}
-          on.click={
-            session.enter(:room(index))
-            on.close()
-          }
-        >
-          <Sketch hall={room.hall}/>
-          <strong>"{index + 1}. {room.name}"</strong>
-          <Crowns count={progress.crowns(room.card())}/>
-          <small>
-            "Par {room.par}"
-            if progress.best(room.card()) is some(best) { ", your best {best}" }
-          </small>
-        </button>
+    <tabs.Tabs
+      id="wings"
+      aria-label="Places to play"
+      items={Wing.all}
+      selected={@wing}
+      on.select={@wing = value}
+    >
+      view label(item) { {item.title} }
+    </tabs.Tabs>
+    <tabs.Panel id="wings" class="wing" key={@wing}>
+      match @wing {
+        :rooms => <Rooms on.choose={on.close()}/>
+        :parties => <Parties today={@today} on.choose={on.close()}/>
       }
-    </div>
+    </tabs.Panel>
   </dialog.Dialog>
+}
+
+view Rooms(on.choose) {
+  <div class="rooms">
+    for index, room in rooms key index {
+      <button
+        class="plain room"
+        aria-current={session.destination == :room(index)}
+        autofocus={session.destination == :room(index)}
+        on.click={
+          session.enter(:room(index))
+          on.choose()
+        }
+      >
+        <Sketch hall={room.hall}/>
+        <strong>"{index + 1}. {room.name}"</strong>
+        <Score card={room.card()}/>
+      </button>
+    }
+  </div>
 }
 
 // A seating plan in miniature, with a dot in the color of each guest's finery.

@@ -2,7 +2,8 @@ import test_tabs { css, open_tab, wait }
 import ./host { host }
 import ./party { Kind, Party }
 import ./playing {
-  Silence, bag, clothes_in, enter, follow_hints, has_exactly, let_in, open_party, whereabouts,
+  Silence, bag, clothes_in, enter, follow_hints, has_exactly, let_in, open_party, recent,
+  whereabouts,
 }
 import ./speaker { Speaker }
 import ./wording { capitalized, garment_name, seat_label }
@@ -33,7 +34,7 @@ test "a link opens its party whatever was entered last, and a room's address nam
   tab.visit("/?party=tea-017&from=ada")
   let_in()
   expect whereabouts(tab) == "Tea Party 17: 0 made, par 4" and tab.address() == "/?party=tea-17"
-  expect tab.count(css(".toast")) == 0
+  expect tab.count(css(".toast")) == 0 and recent(tab) == ["Tea Party 17"]
   enter(tab, 6)
   expect tab.address() == "/"
   tab.reload()
@@ -45,6 +46,7 @@ test "a link to no party opens the usual room, and says so" {
   tab = open_party(each("ball-0", "picnic-3", "tea", ""))
   expect whereabouts(tab) == library and tab.address() == "/"
   expect tab.is_visible("There is no such party.") and tab.count(css(".toast")) == 1
+  expect recent(tab).is_empty()
 }
 
 test "the usual room may itself be a party" {

@@ -2,6 +2,7 @@
 import test_tabs { BrowserTab, css, open_blank_tab, open_tab, wait }
 import ./garments { Garment, Slot, Style }
 import ./hall { Hall, Move }
+import ./party { Kind, Party }
 import ./room { Room }
 import ./speaker { Speaker }
 
@@ -131,6 +132,7 @@ pub fn run_out_of_time(tab: BrowserTab, room: Room) {
 
 pub fn enter(tab: BrowserTab, room: Int) {
   tab.click(css("header button", showing: "Room"))
+  if tab.count(css(".room")) == 0 { tab.click("Rooms") }
   tab.click(css(".room:nth-of-type({room})"))
 }
 
@@ -153,4 +155,29 @@ pub fn follow_hints(tab: BrowserTab, moves: Int) {
     if tab.count(css(".pocket.hinted")) > 0 { tab.click(css(".pocket:nth-child(1 of .hinted)")) }
     choose(tab, marks(tab, ".hinted"))
   }
+}
+
+pub fn list_parties(tab: BrowserTab) {
+  tab.click(css("header button", showing: "Room"))
+  tab.click(css("[role=tab]", text: "Parties"))
+}
+
+pub fn ask_for(tab: BrowserTab, kind: Kind, number: Str) {
+  list_parties(tab)
+  tab.type("Kind", kind.title)
+  tab.type("Number", number)
+  tab.click("Enter")
+}
+
+pub fn attend(tab: BrowserTab, party: Party) {
+  ask_for(tab, party.kind, "{party.number}")
+  let_in()
+}
+
+pub fn recent(tab: BrowserTab) -> List<Text> {
+  list_parties(tab)
+  names = tab.texts(css(".recent strong"))
+  expect tab.is_visible("You haven't been to a party yet.") == names.is_empty()
+  tab.click("Close")
+  names
 }

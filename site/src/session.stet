@@ -9,7 +9,7 @@ import ./garments { Garment }
 import ./hall { Hall, Move }
 import ./host { host }
 import ./palace { rooms }
-import ./party { Party, party_coded }
+import ./party { Kind, Party, last_number, party_coded }
 import ./pointing { Pointing }
 import ./progress { Progress }
 import ./room { Room }
@@ -215,6 +215,11 @@ pub fn enter(chosen: Venue) {
     }
     :party(party) => await_guests(party, true)
   }
+}
+
+pub fn surprise(kind: Kind) {
+  start = 1 + Random.below(last_number)
+  if @saved.value.unwon_party(kind, start) is some(party) { enter(:party(party)) }
 }
 
 // A party's hall is made in a worker if there is one, as a hint is.

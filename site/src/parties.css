@@ -1,0 +1,33 @@
+.parties { display: grid; gap: 0.6rem }
+section { display: grid; gap: 0.4rem }
+h3 { margin: 0; font-size: 1.1rem }
+p { margin: 0 }
+
+.invitations { display: grid; grid-template-columns: repeat(3, minmax(0, 1fr)); gap: 0.4rem }
+
+.party {
+  display: grid;
+  grid-template-rows: 1fr auto auto;
+  place-items: center;
+  gap: 0.25rem;
+  padding: 0.5rem 0.2rem;
+  border: 2px solid transparent;
+  border-radius: 0.7rem;
+  background: #f4ead4;
+  text-align: center;
+  white-space: normal;
+}
+
+.party:hover { background: #f9e6b0 }
+.party[aria-current="true"] { border-color: var(--ink) }
+strong { font: 700 0.95rem / 1.15 var(--font-heading) }
+
+form { display: grid; grid-template-columns: repeat(4, minmax(0, 1fr)); align-items: end; gap: 0.4rem; max-width: none }
+form > * { width: 100%; margin: 0 }
+
+/* The refusal's line is kept for it, so that no button moves when it comes or goes. */
+form p { grid-column: 1 / -1; min-height: 1lh; font-size: 0.875rem }
+
+@media (max-width: 44rem) {
+  form { grid-template-columns: repeat(2, minmax(0, 1fr)) }
+}

@@ -1,0 +1,96 @@
+// The ways into a party: today's, one by its number, a surprise, or one that you were at lately.
+import icons { Icon }
+import time
+import ./party { Kind, Party, last_number, parse_number, parties_on }
+import ./score { Score }
+import ./session
+
+pub view Parties(today: time.Date, on.choose) {
+  recent = session.saved.value.recent
+
+  <div class="parties">
+    <section class="today">
+      <h3>"Today"</h3>
+      <Invitations parties={parties_on(today)} on.choose={on.choose()}/>
+    </section>
+    <section>
+      <h3>"By number"</h3>
+      <Request on.choose={on.choose()}/>
+    </section>
+    <section class="recent">
+      <h3>"Recent"</h3>
+      if recent.is_empty() {
+        <p class="muted">"You haven't been to a party yet."</p>
+      } else {
+        <Invitations parties={recent} on.choose={on.choose()}/>
+      }
+    </section>
+  </div>
+}
+
+view Invitations(parties: [Party], on.choose) {
+  <div class="invitations">
+    for i, party in parties key i {
+      <button
+        class="plain party"
+        aria-current={session.destination == :party(party)}
+        on.click={
+          session.enter(:party(party))
+          on.choose()
+        }
+      >
+        <strong>{party.name()}</strong>
+        <Score card={party.card()}/>
+      </button>
+    }
+  </div>
+}
+
+view Request(on.choose) {
+  var kind: Kind = session.destination.as_party()?.kind else :tea
+  var typed = ""
+  var is_refused = false
+
+  fn ask() {
+    number = parse_number(@typed) else {
+      @is_refused = true
+      return
+    }
+
+    session.enter(:party(Party { kind: @kind, number }))
+    on.choose()
+  }
+
+  <form on.submit={ask()}>
+    <label>
+      "Kind"
+      <select value={edit @kind}>
+        for choice in Kind.all { <option value={choice.name}>{choice.title}</option> }
+      </select>
+    </label>
+    <label>
+      "Number"
+      <input
+        inputmode="numeric"
+        autocomplete="off"
+        aria-invalid={@is_refused}
+        value={edit @typed}
+        on.input={@is_refused = false}
+      />
+    </label>
+    <button class="primary">"Enter"</button>
+    <button
+      type="button"
+      on.click={
+        session.surprise(@kind)
+        on.choose()
+      }
+    >
+      <Icon name={icons.dices}/>
+      "Surprise me"
+    </button>
+    <p class="danger" role="alert">
+      if @is_refused { "Parties are numbered from 1 to {last_number}." }
+    </p>
+  </form>
+}

@@ -1,0 +1,138 @@
+import clock { FakeClock }
+import test_tabs { css, open_blank_tab, open_tab, wait }
+import ./playing {
+  Silence, ask_for, attend, choose, enter, follow_hints, let_in, list_parties, recent, whereabouts,
+}
+import ./speaker { Speaker }
+
+with test_tabs, Speaker = Silence {}
+
+fn tea(number: Int) -> Party { Party { kind: :tea, number } }
+
+// It's 23:59 on 8 January 2027 in New York, and the 9th in UTC.
+const before_midnight = 1_799_470_740_000
+
+test "today is the local day on which the list was opened, and midnight disturbs no game"
+    with Clock = FakeClock { ms: before_midnight } {
+  tab = open_blank_tab()
+  tab.set_time_zone("America/New_York")
+  tab.visit("/")
+  list_parties(tab)
+  expect tab.texts(css(".today strong")) == ["Tea Party 270108", "Reception 270108", "Ball 270108"]
+  tab.click(css(".today .party", showing: "Reception"))
+  let_in()
+  follow_hints(tab, 1)
+  wait(2m)
+  expect whereabouts(tab) == "Reception 270108: 1 made, par 5"
+
+  list_parties(tab)
+  expect tab.texts(css(".today strong")) == ["Tea Party 270109", "Reception 270109", "Ball 270109"]
+  expect tab.texts(css(".recent strong")) == ["Reception 270108"]
+  tab.click(css(".recent .party"))
+  let_in()
+  expect whereabouts(tab) == "Reception 270108: 1 made, par 5"
+}
+
+test "a number that's no party's is refused and the game stays, but spaces and zeros are ignored" {
+  tab = open_tab("/")
+  choose(tab, "2")
+  for number in ["0", "1000000", "-3", "4.5", "abc", ""] {
+    ask_for(tab, :tea, number)
+    expect tab.is_visible("Parties are numbered from 1 to 999999.")
+    tab.click("Close")
+    let_in()
+    expect whereabouts(tab) == "The Cloakroom: 1 made, par 4"
+  }
+
+  ask_for(tab, :tea, " 017 ")
+  let_in()
+  expect whereabouts(tab) == "Tea Party 17: 0 made, par 4" and tab.is_disabled("Undo")
+  expect tab.address() == "/?party=tea-17"
+}
+
+test "a later choice wins over guests who are still arriving, and five recent parties are kept" {
+  tab = open_tab("/")
+  ask_for(tab, :ball, "999999")
+  expect tab.is_visible("The guests are arriving…")
+  enter(tab, 6)
+  wait(10s)
+  expect whereabouts(tab) == "The Library: 0 made, par 4" and recent(tab).is_empty()
+
+  ask_for(tab, :ball, "999999")
+  for number in [1, 2, 3, 4, 5, 6, 3] { attend(tab, tea(number)) }
+  expect recent(tab) == [3, 6, 5, 4, 2].map(number => "Tea Party {number}")
+  other = open_tab("/")
+  let_in()
+  expect whereabouts(other) == "Tea Party 3: 0 made, par 4"
+}
+
+test "no key reaches the game in hand while guests arrive, and it's there if you turn back" {
+  tab = open_tab("/")
+  choose(tab, "2")
+  ask_for(tab, :ball, "1")
+  tab.press("u")
+  enter(tab, 1)
+  wait(10s)
+  expect whereabouts(tab) == "The Cloakroom: 1 made, par 4" and tab.address() == "/"
+}
+
+test "a round or a hint that's in the air doesn't follow you to a party" {
+  tab = open_tab("/")
+  tab.click(css("[data-mark='2']"))
+  tab.press("h")
+  attend(tab, tea(2))
+  expect whereabouts(tab) == "Tea Party 2: 0 made, par 3"
+    and tab.count(css(".hinted, .flight")) == 0
+}
+
+test "a surprise is a new party of the chosen kind each time" {
+  tab = open_tab("/")
+  for i in 0..3 {
+    list_parties(tab)
+    if i == 0 { tab.type("Kind", "Reception") }
+    tab.click("Surprise me")
+    let_in()
+  }
+
+  expect recent(tab).map(name => name.starts_with("Reception ")) == [true, true, true]
+}
+
+test "two tabs that wait for guests at once pool their parties, and a reload reorders nothing" {
+  (first, second) = (open_tab("/"), open_tab("/"))
+  ask_for(first, :tea, "1")
+  ask_for(second, :tea, "2")
+  let_in()
+  follow_hints(first, 3)
+  follow_hints(second, 3)
+  follow_hints(first, 1)
+  before = recent(first)
+  expect before.sorted() == ["Tea Party 1", "Tea Party 2"]
+  for tab in [first, second] {
+    tab.reload()
+    let_in()
+    expect recent(tab) == before
+  }
+
+  list_parties(second)
+  expect second.texts(css(".recent small")).sorted() == ["Par 3, your best 3", "Par 4, your best 4"]
+}
+
+test "today's parties show the crowns of their bests, unless no game could give that best" {
+  tab = open_tab("/")
+  scores = `{"fewest_moves":{"Tea Party 270301":5,"Reception 270301":9,"Ball 270301":7}}`
+  tab.store(:local, "progress", scores)
+  list_parties(tab)
+  expect tab.texts(css(".today small")) == ["Par 4, your best 5", "Par 6, your best 9", "Par 8"]
+  expect [1, 2, 3].map(place => tab.count(css(".today .party:nth-child({place}) .missed")))
+    == [1, 2, 3]
+  expect tab.texts(css(".total")) == ["0 of 36 crowns"]
+}
+
+test "the arrow keys go to and fro between the rooms and the parties" {
+  tab = open_tab("/")
+  list_parties(tab)
+  tab.press("left")
+  expect tab.count(css(".room")) == 12
+  tab.press("right")
+  expect tab.is_visible("Today")
+}

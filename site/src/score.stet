@@ -1,0 +1,14 @@
+// What the list says of a room or a party under its name.
+import ./monarch { Crowns }
+import ./room { Scorecard }
+import ./session
+
+pub view Score(card: Scorecard) {
+  progress = session.saved.value
+
+  <Crowns count={progress.crowns(card)}/>
+  <small>
+    "Par {card.par}"
+    if progress.best(card) is some(best) { ", your best {best}" }
+  </small>
+}
