@@ -20,8 +20,8 @@
 :root, body { background: var(--night) }
 h1, h2, h3 { font-family: var(--font-heading); letter-spacing: 0 }
 
-/* At the foot of a phone, a toast would cover the controls. */
-.toasts { --toasts-inset: 3.5rem 0.5rem auto auto }
+/* This keeps a toast off the room's name, and off the controls at the foot of a phone. */
+.toasts { --toasts-inset: 7.75rem 0.5rem auto auto }
 
 @media (prefers-reduced-motion: reduce) {
   *, ::before, ::after { animation: none !important; transition: none !important }

@@ -22,8 +22,8 @@ p { margin: 0 }
 .party[aria-current="true"] { border-color: var(--ink) }
 strong { font: 700 0.95rem / 1.15 var(--font-heading) }
 
-form { display: grid; grid-template-columns: repeat(4, minmax(0, 1fr)); align-items: end; gap: 0.4rem; max-width: none }
-form > * { width: 100%; margin: 0 }
+form { display: grid; grid-template-columns: repeat(4, minmax(0, 1fr)); gap: 0.4rem; max-width: none }
+form > * { align-self: end; width: 100%; margin: 0 }
 
 /* The refusal's line is kept for it, so that no button moves when it comes or goes. */
 form p { grid-column: 1 / -1; min-height: 1lh; font-size: 0.875rem }
