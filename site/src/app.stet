@@ -6,7 +6,7 @@ import ./directory { Directory, Wing }
 import ./floor { Floor }
 import ./help { Help }
 import ./inspector { Inspector }
-import ./link
+import ./link { BestAndLink }
 import ./palace { rooms }
 import ./party { Party }
 import ./procession { Procession }
@@ -32,14 +32,18 @@ view Page() {
     role="presentation"
     on.click={session.lift_finger()}
     on.keydown={
-      if @overlay is none and session.awaited is none and @listener.press(event, commands.all) is some(chosen) {
+      if @overlay is none
+          and session.awaited is none
+          and @listener.press(event, commands.all) is some(chosen) {
         commands.run(chosen)
       }
     }
   >
     <Masthead/>
     if session.awaited is some(party) { <Arrivals party={party}/> } else { <Scene/> }
-    if @overlay is some(:directory(wing)) { <Directory first_wing={wing} on.close={@overlay = none}/> }
+    if @overlay is some(:directory(wing)) {
+      <Directory first_wing={wing} on.close={@overlay = none}/>
+    }
     if @overlay is some(:help) { <Help on.close={@overlay = none}/> }
     <toasts.ToastList/>
   </div>
@@ -51,7 +55,7 @@ view Scene() {
     <div class="stage">
       <Procession/>
       <Floor key={session.room.name}/>
-      <Tray on.finish={@overlay = :directory(:rooms)}/>
+      <Tray on.finish={@overlay = :directory(value)}/>
     </div>
     <aside>
       <Tallies hall={session.shown}/>
@@ -70,7 +74,12 @@ view Arrivals(party: Party) {
 view Masthead() {
   <header>
     <h1>"Pajamas " <i>"at the"</i> " Coronation"</h1>
-    <button class="ghost" on.click={@overlay = :directory(if session.destination is :room(_) { :rooms } else { :parties })}>
+    <button
+      class="ghost"
+      on.click={
+        @overlay = :directory(if session.destination is :room(_) { :rooms } else { :parties })
+      }
+    >
       <Icon name={icons.castle}/>
       match session.destination {
         :room(index) => "Room {index + 1} of {rooms.size}"
@@ -96,6 +105,10 @@ view Introduction() {
   <div class="introduction">
     <h2>{session.room.name}</h2>
     <p class="story">{session.room.story}</p>
-    if session.room.tip is some(tip) { <p class="tip">{tip}</p> }
+    if session.room.tip is some(tip) {
+      <p class="tip">{tip}</p>
+    } else {
+      <div class="tip"><BestAndLink key={session.room.name}/></div>
+    }
   </div>
 }

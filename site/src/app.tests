@@ -21,3 +21,10 @@ test "the legend and the help both explain a dotted arrow and the two taps" {
   expect tab.has_text(css("dialog"), dotted)
   expect tab.has_text(css("dialog"), "it takes two taps: the first previews the move")
 }
+
+test "the help explains parties" {
+  tab = open_tab("/")
+  tab.click("How to play")
+  expect tab.has_text(css("dialog"), "choose Parties in the list of rooms")
+  expect tab.has_text(css("dialog"), "a number is the same party for everyone")
+}

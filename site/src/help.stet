@@ -38,6 +38,13 @@ pub view Help(on.close) {
     <p>
       "Par is the fewest moves that can win a room, and earns three crowns. One move more earns two."
     </p>
+    <h3>"Parties"</h3>
+    <p>
+      "For more to play, choose " <b>"Parties"</b>
+      " in the list of rooms. A Tea Party is small, a Reception is larger, and a Ball is the hardest. Each kind is numbered from 1 to 999999, and a number is the same party for everyone, so "
+      <b>"Copy link"</b>
+      " lets a friend try yours. There are three for each day. A party keeps its own crowns, which don't count toward the palace's."
+    </p>
     <details>
       <summary>"Keys"</summary>
       <p>

@@ -1,4 +1,6 @@
 // The page's address, which is a link to the party that you're in.
+import browser
+import icons { Icon }
 import router
 import widgets/toasts
 import ./party { party_coded }
@@ -9,7 +11,7 @@ task keep_address {
 
   code = router.query("party")
   if code is some(asked) and party_coded(asked) is none {
-    toasts.show("There is no such party.", kind: :warning, duration: 15s)
+    toasts.show("There is no such party.", kind: :warning, duration: 10s)
   }
 
   if session.destination is :party(party) {
@@ -17,4 +19,35 @@ task keep_address {
   } else if code is not none {
     router.replace("/")
   }
+}
+
+type Copying = untried | copied | refused(address: Text)
+
+// This takes the place of a room's tip.
+pub view BestAndLink() {
+  var copying = Copying.untried
+
+  action copy_link() {
+    restart if running
+
+    address = "{window.origin}{router.url}"
+    @copying = if await Clipboard.write(address) { :copied } else { :refused(address) }
+  }
+
+  <div class="best-and-link">
+    <button class="small" on.click={copy_link()}><Icon name={icons.link}/>"Copy link"</button>
+    <span class="answer" class.refused={@copying is :refused(_)} role="status">
+      match @copying {
+        :untried => ""
+        :copied => "Link copied."
+        :refused(address) => {
+          "Copy this by hand: "
+          <span class="address">{address}</span>
+        }
+      }
+    </span>
+    if session.saved.value.best(session.room.card()) is some(best) {
+      <span class="best">"Your best: {best}"</span>
+    }
+  </div>
 }

@@ -1,7 +1,9 @@
 import clock { FakeClock }
 import test_tabs { css, open_blank_tab, open_tab, wait }
+import ./host { host }
 import ./playing {
-  Silence, ask_for, attend, choose, enter, follow_hints, let_in, list_parties, recent, whereabouts,
+  Silence, ask_for, attend, choose, enter, follow_hints, let_in, list_parties, open_party, recent,
+  run_out_of_time, whereabouts,
 }
 import ./speaker { Speaker }
 
@@ -135,4 +137,51 @@ test "the arrow keys go to and fro between the rooms and the parties" {
   expect tab.count(css(".room")) == 12
   tab.press("right")
   expect tab.is_visible("Today")
+}
+
+test "a party's win is its own, leaves older progress alone, and leads to another party" {
+  tab = open_blank_tab()
+  tab.store(:local, "progress", `{"fewest_moves":{"The Cloakroom":4},"last_room":"The Cloakroom"}`)
+  tab.visit("/")
+  attend(tab, tea(17))
+  follow_hints(tab, 4)
+  expect tab.texts(css(".best, .result")) == ["Your best: 4", "You took 4 moves, and par is 4."]
+  expect tab.attribute(css(".verdict .crowns"), "aria-label") == "3 of 3 crowns"
+  expect tab.texts(css(".quote")) == ["“Good heavens, we are overdressed. Fetch our slippers.”"]
+  expect tab.texts(css(".choices button")) == ["Undo", "Restart", "Another party"]
+
+  tab.click("Another party")
+  let_in()
+  expect whereabouts(tab).starts_with("Tea Party ") and recent(tab)[1..] == ["Tea Party 17"]
+  for other in [Party { kind: :reception, number: 17 }, tea(18)] {
+    attend(tab, other)
+    expect tab.texts(css("h2, .tip")) == [other.name(), "Copy link"]
+  }
+
+  tab.reload()
+  let_in()
+  list_parties(tab)
+  expect tab.texts(css(".recent .party:last-child :is(strong, small)"))
+    == ["Tea Party 17", "Par 4, your best 4"]
+  expect tab.attribute(css(".recent .party:last-child .crowns"), "aria-label") == "3 of 3 crowns"
+  tab.click("Rooms")
+  expect tab.texts(css(".total, .room:first-child small"))
+    == ["3 of 36 crowns", "Par 4, your best 4"]
+}
+
+test "the monarch arrives at a party three moves after par" {
+  tab = open_party("tea-2")
+  run_out_of_time(tab, host(tea(2)))
+  expect whereabouts(tab) == "Tea Party 2: 6 made, par 3"
+  expect tab.texts(css(".tip, .choices button")) == ["Copy link", "Undo", "Restart"]
+}
+
+test "the Throne Room's win has the monarch's closing words, and offers the parties" {
+  set_time_limit(120s)
+  tab = open_tab("/")
+  enter(tab, 12)
+  follow_hints(tab, 9)
+  expect tab.has_text(css(".quote"), "Long may we snooze.")
+  tab.click("Parties")
+  expect tab.count(css(".today .party")) == 3
 }

@@ -1,16 +1,17 @@
 // The bar under the hall, with your bag and the controls, and at the end with the verdict.
 import icons { Icon }
+import ./directory { Wing }
 import ./session
 import ./verdict { Verdict }
 import ./wardrobe { GarmentIcon }
 import ./wording { capitalized, garment_name }
 
-pub view Tray(on.finish) {
+pub view Tray(on.finish: Wing) {
   <div class="bar">
     if session.has_verdict {
       <Verdict>
         <SecondThoughts/>
-        if session.game.outcome() == :won { <Onward on.finish={on.finish()}/> }
+        if session.game.outcome() == :won { <Onward on.finish={on.finish(value)}/> }
       </Verdict>
     } else {
       <div class="tray">
@@ -27,14 +28,20 @@ pub view Tray(on.finish) {
   </div>
 }
 
-view Onward(on.finish) {
+view Onward(on.finish: Wing) {
   if session.venue is :room(index) and not session.venue.is_last_room() {
     <button class="primary" autofocus on.click={session.enter(:room(index + 1))}>
       "Next room"
       <Icon name={icons.arrow_right}/>
     </button>
+  } else if session.venue is :party(party) {
+    <button class="primary" autofocus on.click={session.surprise(party.kind)}>
+      "Another party"
+      <Icon name={icons.arrow_right}/>
+    </button>
   } else {
-    <button class="primary" autofocus on.click={on.finish()}>"Count your crowns"</button>
+    <button on.click={on.finish(:parties)}><Icon name={icons.party_popper}/>"Parties"</button>
+    <button class="primary" autofocus on.click={on.finish(:rooms)}>"Count your crowns"</button>
   }
 }
 

@@ -60,6 +60,14 @@ async function click(selector) {
   assert.notEqual(await ask(selector, `dispatchEvent(${event})`), undefined, `no ${selector}`);
 }
 
+async function fill(selector, value) {
+  const expression = `document.querySelector("${selector}").value = "${value}"`;
+  await send("Runtime.evaluate", { expression }, sessionId);
+  for (const name of ["input", "change"]) {
+    await ask(selector, `dispatchEvent(new Event('${name}', { bubbles: true }))`);
+  }
+}
+
 async function expectText(selector, pattern) {
   const text = async () => (await ask(selector, "textContent")) ?? "";
   for (let tries = 0; tries < 400 && !pattern.test(await text()); tries++) await sleep(50);
@@ -98,6 +106,37 @@ try {
   await expectText("h2", /The Grand Staircase/);
   await click("header button");
   await expectText(".total", /^3 of 36 crowns/);
+
+  await click("[role=tab]:last-child");
+  await fill("dialog select", "reception");
+  await fill("dialog input", "42");
+  await click("dialog .primary");
+  await expectText(".introduction h2", /Reception 42/);
+  await click("[data-mark='2']");
+  await click(restart);
+  await expectText(".countdown", /0 made/);
+  await click(undo);
+  await expectText(".countdown", /1 made/);
+  await click(restart);
+
+  for (let left = 5; left > 0; left--) {
+    await click(hint);
+    await expectText(".remarks", new RegExp(`You can win in ${left} move`));
+    if (await ask(".pocket.hinted", "isConnected")) await click(".pocket.hinted");
+    await click(".seat.hinted");
+  }
+  await expectText(".result", /You took 5 moves, and par is 5\./);
+
+  // A page test's clipboard never refuses, so that's tried here.
+  const refuse = "writeText = () => Promise.reject(new DOMException('', 'NotAllowedError'))";
+  const expression = `navigator.clipboard.${refuse}; document.execCommand = () => false`;
+  await send("Runtime.evaluate", { expression }, sessionId);
+  await click(".tip button");
+  await expectText(".answer", /Copy this by hand/);
+  assert.equal(await ask(".address", "textContent"), `${url}?party=reception-42`);
+
+  await click(".verdict .primary");
+  await expectText(".introduction h2", /^Reception (?!42$)/);
 } finally {
   server.close();
   send("Browser.close");
