@@ -55,6 +55,11 @@ svg {
   }
 }
 
+/* On an upright phone, the hall leaves room for what's above it and for the controls below. */
+@media (max-width: 44rem) {
+  svg { max-height: clamp(18rem, 100dvh - 32rem, 42dvh) }
+}
+
 @media (max-width: 66rem) and (max-height: 30rem) and (orientation: landscape) {
   svg { height: 100%; max-height: none; margin: 0; padding-bottom: 0.25rem }
 }

@@ -147,6 +147,22 @@ test "on a phone on its side, the verdict and the next room are in view too" {
   expect_in_view(tab, ".seat, .verdict > *", size)
 }
 
+const tall_phone = (390, 800)
+
+test "at 390 by 800, Undo, Restart and Hint are wholly in view in every room" {
+  set_time_limit(120s)
+  tab = open_phone()
+  tab.resize(tall_phone.0, tall_phone.1)
+  for number in reverse 1..=rooms.size {
+    enter(tab, number)
+    expect tab.texts(css(".controls button")) == ["Undo", "Restart", "Hint"]
+    expect_in_view(tab, "h1, .seat, .pocket, .controls button", tall_phone, frames: ".palace")
+  }
+
+  dress_the_duke(tab)
+  expect_in_view(tab, "h1, .choices button", tall_phone, frames: ".palace")
+}
+
 test "no run of clicks and reloads breaks the page" {
   set_time_limit(300s)
   open_tab("/").run_random_steps(150)
