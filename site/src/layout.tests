@@ -1,7 +1,15 @@
 import test_tabs { BoundingBox, BrowserTab, css, open_tab }
+import ./geometry { extent }
+import ./hall { Hall }
+import ./host { host }
 import ./palace { rooms }
-import ./playing { Silence, dress_the_duke, enter, open_phone, run_out_of_time }
+import ./party { Kind, Party }
+import ./playing {
+  Silence, attend, dress_the_duke, enter, follow_hints, let_in, open_phone, run_out_of_time,
+}
+import ./room { Room }
 import ./speaker { Speaker }
+import ./wording { audience, watch_list }
 
 with test_tabs, Speaker = Silence {}
 
@@ -161,6 +169,100 @@ test "at 390 by 800, Undo, Restart and Hint are wholly in view in every room" {
 
   dress_the_duke(tab)
   expect_in_view(tab, "h1, .choices button", tall_phone, frames: ".palace")
+}
+
+// The one of a kind's first fifty parties that has the most of something.
+fn extreme(kind: Kind, measure: fn(Room) -> F64) -> Party {
+  parties = List.filled_by(50, i => Party { kind, number: i + 1 })
+  measures = parties.map(party => measure(host(party)).to_int_clamped(-10_000, 10_000))
+  parties.max_by(party => measures[party.number - 1]) else panic("there are fifty")
+}
+
+fn widest_party() -> Party {
+  extreme(:ball, room => extent(room.hall).x + F64(room.hall.bag.size))
+}
+
+fn tallest_party() -> Party {
+  extreme(:tea, room => extent(room.hall).y - extent(room.hall).x + F64(room.story.size))
+}
+
+fn explanation_size(hall: Hall, seat: Int) -> Int {
+  guest = hall.guest(seat) else return 0
+  watch_list(hall, guest).size + audience(hall, seat).size
+}
+
+test "the widest and the tallest parties fit a phone either way up, and so do their verdicts" {
+  set_time_limit(300s)
+  parties = [tallest_party(), widest_party()]
+  tab = open_phone()
+  for size in [tall_phone, (844, 330), (667, 375)] {
+    tab.resize(size.0, size.1)
+    for party in parties {
+      attend(tab, party)
+      expect_in_view(tab, "h1, .seat, .you, .arcade, .countdown", size, frames: ".palace")
+      expect_in_view(tab, ".pocket, .controls button", size, frames: ".bar")
+      expect tab.bounding_box(css("[data-mark='1'] .target")).width >= 40.0
+      follow_hints(tab, party.par())
+      expect_in_view(tab, "h1, .seat, .verdict > *", size, frames: ".palace")
+      expect_to_fit(tab, size.0)
+    }
+  }
+}
+
+test "the Throne Room's offer of the parties fits a phone either way up" {
+  set_time_limit(120s)
+  tab = open_phone()
+  enter(tab, 12)
+  tab.resize(tall_phone.0, tall_phone.1)
+  follow_hints(tab, 9)
+  for size in [tall_phone, (844, 390), (667, 375)] {
+    tab.resize(size.0, size.1)
+    expect_in_view(tab, ".verdict > *, .choices button", size, frames: ".bar")
+  }
+}
+
+test "at 1280 by 600, every seat's explanation is in view at the party with the longest" {
+  set_time_limit(120s)
+  size = (1280, 600)
+  party = extreme(:ball, room => {
+    F64(
+      List.filled_by(room.hall.seats.size, seat => explanation_size(room.hall, seat)).max() else 0
+    )
+  })
+
+  tab = open_tab("/")
+  tab.resize(size.0, size.1)
+  attend(tab, party)
+  tab.press("1")
+  for seat in host(party).hall.seats {
+    tab.hover(css("[data-mark='{seat.mark}']"))
+    expect tab.count(css(".inspector .audience")) == 1
+    expect_in_view(tab, ".inspector > *, .tally", size, frames: "main, aside")
+    expect_in_view(tab, ".story, .tip", size, frames: "main, .introduction")
+  }
+}
+
+test "on a phone, the parties are in reach without scrolling, even from the last room" {
+  set_time_limit(120s)
+  size = each((320, 568), (360, 740), (844, 330))
+  tab = open_phone()
+  tab.resize(size.0, size.1)
+  enter(tab, 12)
+  tab.tap("Room 12 of 12")
+  expect_in_view(tab, "[role=tab]", size, frames: "dialog")
+  tab.tap("Parties")
+  expect_in_view(tab, ".today .party", size, frames: "dialog, .wing")
+  expect not tab.overflows_horizontally(css(".wing, .party, form button"))
+  tab.tap(css(".today .party:first-child"))
+  let_in()
+  tab.tap("Copy link")
+  expect_to_fit(tab, size.0)
+
+  // A party's moves take two taps too.
+  for made in [0, 1] {
+    tab.tap(css("[data-mark='2']"))
+    expect tab.texts(css(".countdown span")) == ["{made} made, par 4"]
+  }
 }
 
 test "no run of clicks and reloads breaks the page" {
