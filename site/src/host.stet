@@ -19,6 +19,10 @@ pub fn host(party: Party) -> Room {
   claim result.card() == party.card()
   claim is_won_in(result.hall, result.par) and result.hall.after_imitation() == result.hall
 
+  // No number leaves a player waiting for ever, or with no party.
+  claim terminates
+  claim never panics except [no_standby, "deep recursion"]
+
   hall = hall_for(party, most_drafts)
   Room { name: party.name(), story: story_of(party), tip: none, par: party.par(), hall }
 }

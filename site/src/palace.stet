@@ -1,5 +1,6 @@
 // The rooms of the palace, in the order that they're played.
 import ./garments { pajamas }
+import ./party { Party }
 import ./plan { invite, lay_out }
 import ./room { Room }
 
@@ -24,6 +25,11 @@ pub const rooms: List<Room> = [
 
 // A room's place in `rooms`.
 pub fn room_named(name: Str) -> Int? { rooms.find_where(room => room.name == name) }
+
+// Scores are kept by name, so no party can touch a room's.
+pub proof fn no_room_is_a_party(party: Party) {
+  claim every room in rooms { room.card().name != party.card().name }
+}
 
 const cloakroom = Room {
   name: "The Cloakroom",

@@ -57,9 +57,15 @@ type Chart {
   ids: Map<Key, Int> = Map(),
   needs: Map<(Int, Int), Int> = Map(),
 }
+  // Every id is a stop's, and no count of trades is more than `impossible`.
+  claim every _, id in @ids { 0 <= id < @stops.size }
+  claim every stop in @stops {
+    every exit in stop.exits { 0 <= exit.to < @stops.size }
+  }
+  claim every _, trades in @needs { 0 <= trades <= impossible }
 
 type Stop { hall: Hall, is_ordinary: Bool, exits: List<Exit> = [] }
-type Exit { to: Int, trades: Int }
+type Exit { to: Int, trades: u8 }
 
 // A solver remembers what it has found, so it's good for only one seating plan.
 pub type Solver { chart: Chart = Chart {}, dead_ends: Set<(Key, Int)> = Set() }
@@ -67,7 +73,7 @@ pub type Solver { chart: Chart = Chart {}, dead_ends: Set<(Key, Int)> = Set() }
 pub fn Solver.new() -> Solver { Solver {} }
 
 // A shortest list of moves that ends with you looking ordinary, if there's one within `limit`.
-pub fn Solver.solve(edit self, hall: Hall, limit: Int) -> List<Move>? {
+pub fn Solver.solve(edit self, hall: Hall, limit: Size) -> List<Move>? {
   claim if result is some(moves) { wins(hall, moves) and moves.size <= limit }
 
   for length in 0..=limit {
@@ -94,7 +100,7 @@ fn Solver.search(edit self, hall: Hall, moves_left: Size) -> List<Move>? {
   none
 }
 
-fn Solver.least_trades(edit self, hall: Hall, rounds: Int) -> Int {
+fn Solver.least_trades(edit self, hall: Hall, rounds: Size) -> Int {
   var total = 0
   for slot in Slot.all {
     stop = @chart.id_of(isolate(hall, slot))
@@ -105,7 +111,11 @@ fn Solver.least_trades(edit self, hall: Hall, rounds: Int) -> Int {
 }
 
 // The fewest trades that make a stop's hall ordinary within so many rounds.
-fn Chart.least_trades(edit self, stop: Int, rounds: Int) -> Int {
+fn Chart.least_trades(edit self, stop: Int, rounds: Size) -> Int {
+  require 0 <= stop < @stops.size
+  claim 0 <= result <= impossible and @stops.size >= old @stops.size
+  decreases rounds
+
   if @stops[stop].is_ordinary { return 0 }
   if rounds == 0 { return impossible }
   if @needs.get((stop, rounds)) is some(known) { return known }
@@ -124,11 +134,16 @@ fn Chart.least_trades(edit self, stop: Int, rounds: Int) -> Int {
 }
 
 fn Chart.explore(edit self, stop: Int) {
+  require 0 <= stop < @stops.size
+  claim @stops.size >= old @stops.size
+
   hall = copy @stops[stop].hall
 
   // While you trade in another slot, this one has a round to itself.
   var exits: List<Exit> = [Exit { to: @id_of(hall.after_imitation()), trades: 0 }]
   for move in legal_moves(hall) {
+    invariant every exit in exits { 0 <= exit.to < @stops.size }
+
     to = @id_of(hall.after_move(move).after_imitation())
     exits.push(Exit { to, trades: if move is :trade(_, _) { 1 } else { 0 } })
   }
@@ -137,6 +152,8 @@ fn Chart.explore(edit self, stop: Int) {
 }
 
 fn Chart.id_of(edit self, take hall: Hall) -> Int {
+  claim 0 <= result < @stops.size and @stops.size >= old @stops.size
+
   key = key_of(hall)
   if @ids.get(key) is some(id) { return id }
   @ids[key] = @stops.size
