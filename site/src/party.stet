@@ -39,9 +39,7 @@ pub fn Party.par(self) -> u8 {
 pub fn Party.card(self) -> Scorecard { Scorecard { name: @name(), par: @par() } }
 
 // Scores are kept by name, so no party can touch another's.
-pub proof fn names_differ(a: Party, b: Party) {
-  claim a == b or a.card().name != b.card().name
-}
+pub proof fn names_differ(a: Party, b: Party) { claim a == b or a.card().name != b.card().name }
 
 pub fn parse_number(typed: Str) -> PartyNumber? {
   PartyNumber.of(try unicode.trim(typed).parse_digits(10))

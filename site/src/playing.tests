@@ -146,7 +146,9 @@ pub fn open_party(code: Str) -> BrowserTab {
 }
 
 // The name of the room or party, and the count of its moves.
-pub fn whereabouts(tab: BrowserTab) -> Text { tab.texts(css("main h2, .countdown span")).join(": ") }
+pub fn whereabouts(tab: BrowserTab) -> Text {
+  tab.texts(css("main h2, .countdown span")).join(": ")
+}
 
 pub fn follow_hints(tab: BrowserTab, moves: Int) {
   for _ in 0..moves {

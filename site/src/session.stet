@@ -28,7 +28,9 @@ live tab_room = storage.slot("room", "", area: :session, shows_notice: false)
 
 // Where the page opens, unless a link says otherwise. If that's a party, the first room stands in
 // for it, out of sight, until its guests have arrived.
-live usual: Venue = venue_named(@tab_room.value) else venue_named(@saved.value.last_room) else :room(0)
+live usual: Venue =
+  venue_named(@tab_room.value) else venue_named(@saved.value.last_room) else :room(0)
+
 live usual_index: Int = if @usual is :room(index) { index } else { 0 }
 
 // The party that the address named as the page loaded.

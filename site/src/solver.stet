@@ -7,9 +7,6 @@ import ./game { wins }
 import ./garments { Garment, Slot, Style, pajamas }
 import ./hall { Guest, Hall, Move, Seat, is_legal }
 
-// More trades than any game has moves.
-const impossible = 1000
-
 // Every move that the hall allows, with the trades first.
 pub fn legal_moves(hall: Hall) -> List<Move> {
   claim every move in result { is_legal(hall, move) }
@@ -55,14 +52,13 @@ spec fn has_trades(moves: [Move], hall: Hall, seats: Int) -> Bool {
 type Chart {
   stops: List<Stop> = [],
   ids: Map<Key, Int> = Map(),
-  needs: Map<(Int, Int), Int> = Map(),
+  answers: Map<(Int, Int, Int), Bool> = Map(),
 }
-  // Every id is a stop's, and no count of trades is more than `impossible`.
+  // Every id is a stop's.
   claim every _, id in @ids { 0 <= id < @stops.size }
   claim every stop in @stops {
     every exit in stop.exits { 0 <= exit.to < @stops.size }
   }
-  claim every _, trades in @needs { 0 <= trades <= impossible }
 
 type Stop { hall: Hall, is_ordinary: Bool, exits: List<Exit> = [] }
 type Exit { to: Int, trades: u8 }
@@ -87,7 +83,7 @@ fn Solver.search(edit self, hall: Hall, moves_left: Size) -> List<Move>? {
   claim if result is some(moves) { wins(hall, moves) and moves.size <= moves_left }
 
   if hall.is_ordinary() { return some([]) }
-  if moves_left == 0 or @least_trades(hall, moves_left) > moves_left { return none }
+  if moves_left == 0 or not @has_time(hall, moves_left) { return none }
   position = (key_of(hall), moves_left)
   if @dead_ends.has(position) { return none }
 
@@ -100,37 +96,56 @@ fn Solver.search(edit self, hall: Hall, moves_left: Size) -> List<Move>? {
   none
 }
 
-fn Solver.least_trades(edit self, hall: Hall, rounds: Size) -> Int {
-  var total = 0
+// Whether the trades that each slot would need by itself fit into so many rounds. The slots are
+// allowed one more at a time, since it's the lines with many trades that are costly to search.
+fn Solver.has_time(edit self, hall: Hall, rounds: Size) -> Bool {
+  var unmet = List<Int>()
   for slot in Slot.all {
-    stop = @chart.id_of(isolate(hall, slot))
-    total += @chart.least_trades(stop, rounds)
+    invariant every stop in unmet { 0 <= stop < @chart.stops.size }
+
+    unmet.push(@chart.id_of(isolate(hall, slot)))
   }
 
-  total
+  var spare: Size = rounds
+  for trades in 0..=rounds {
+    invariant every stop in unmet { 0 <= stop < @chart.stops.size }
+
+    var needy = List<Int>()
+    for stop in unmet {
+      invariant every other in unmet { 0 <= other < @chart.stops.size }
+      invariant every other in needy { 0 <= other < @chart.stops.size }
+
+      if not @chart.can_win(stop, rounds, trades) { needy.push(stop) }
+    }
+
+    if needy.size > spare { return false }
+    spare -= needy.size
+    unmet = needy
+  }
+
+  unmet.is_empty()
 }
 
-// The fewest trades that make a stop's hall ordinary within so many rounds.
-fn Chart.least_trades(edit self, stop: Int, rounds: Size) -> Int {
+// Whether so many trades can make a stop's hall ordinary within so many rounds.
+fn Chart.can_win(edit self, stop: Int, rounds: Size, trades: Size) -> Bool {
   require 0 <= stop < @stops.size
-  claim 0 <= result <= impossible and @stops.size >= old @stops.size
+  claim @stops.size >= old @stops.size
   decreases rounds
 
-  if @stops[stop].is_ordinary { return 0 }
-  if rounds == 0 { return impossible }
-  if @needs.get((stop, rounds)) is some(known) { return known }
+  if @stops[stop].is_ordinary { return true }
+  if rounds == 0 { return false }
+  question = (stop, Int(rounds), Int(min(trades, rounds)))
+  if @answers.get(question) is some(known) { return known }
 
   if @stops[stop].exits.is_empty() { @explore(stop) }
-  var least = impossible
+  var answer = false
   for exit in copy @stops[stop].exits {
-    // An exit can't do better if its own trade already costs as much as the best so far.
-    if exit.trades < least {
-      least = min(least, exit.trades + @least_trades(exit.to, rounds - 1))
-    }
+    answer = exit.trades <= trades and @can_win(exit.to, rounds - 1, trades - exit.trades)
+    if answer { break }
   }
 
-  @needs[(stop, rounds)] = least
-  least
+  @answers[question] = answer
+  answer
 }
 
 fn Chart.explore(edit self, stop: Int) {

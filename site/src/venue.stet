@@ -12,5 +12,9 @@ pub fn Venue.as_party(self) -> Party? {
 pub fn Venue.is_last_room(self) -> Bool { self == :room(rooms.size - 1) }
 
 pub fn venue_named(name: Str) -> Venue? {
-  if room_named(name) is some(index) { Venue.room(index) } else { Venue.party(try party_named(name)) }
+  if room_named(name) is some(index) {
+    Venue.room(index)
+  } else {
+    Venue.party(try party_named(name))
+  }
 }
