@@ -178,8 +178,9 @@ fn extreme(kind: Kind, measure: fn(Room) -> F64) -> Party {
   parties.max_by(party => measures[party.number - 1]) else panic("there are fifty")
 }
 
-fn widest_party() -> Party {
-  extreme(:ball, room => extent(room.hall).x + F64(room.hall.bag.size))
+// A Ball has the most seats, but a Reception in two rows is wider.
+fn widest_party(kind: Kind) -> Party {
+  extreme(kind, room => extent(room.hall).x + F64(room.hall.bag.size))
 }
 
 fn tallest_party() -> Party {
@@ -193,7 +194,7 @@ fn explanation_size(hall: Hall, seat: Int) -> Int {
 
 test "the widest and the tallest parties fit a phone either way up, and so do their verdicts" {
   set_time_limit(300s)
-  parties = [tallest_party(), widest_party()]
+  parties = [tallest_party(), widest_party(:reception), widest_party(:ball)]
   tab = open_phone()
   for size in [tall_phone, (844, 330), (667, 375)] {
     tab.resize(size.0, size.1)
