@@ -1,8 +1,8 @@
 # Pajamas at the Coronation
 
-A puzzle about imitation, in twelve rooms. You have come to a coronation in a nightcap, striped pajamas and slippers. It's too late to change, so get every guest dressed like you before the monarch arrives.
+A puzzle about imitation, in twelve rooms and nearly three million numbered parties. You have come to a coronation in a nightcap, striped pajamas and slippers. It's too late to change, so get every guest dressed like you before the monarch arrives.
 
-Pick a garment from your bag and then a neighbor to trade with, or choose an empty chair to move to. Arrows show whom each guest watches, and are dotted if that's an empty chair. Bubbles show what they're about to copy. Point at a move, or tap it once, to see its effect before you make it. Undo and hints are free, and your best score in each room is kept in the browser.
+Pick a garment from your bag and then a neighbor to trade with, or choose an empty chair to move to. Arrows show whom each guest watches, and are dotted if that's an empty chair. Bubbles show what they're about to copy. Point at a move, or tap it once, to see its effect before you make it. Undo and hints are free, and your best score in each room and party is kept in the browser.
 
 It's a page of HTML and SVG, written in Stet. Stet's pages are experimental, and this one has been tried only in Chromium. It needs Node 22.15 or later to run.
 
@@ -88,6 +88,8 @@ Where the owner is silent, this page decides:
 - The "usual room" is the one that the plain address would open, which may be a party. A link's number is read as a typed one is.
 - Changing room or party adds no step to the browser's Back button.
 - In a party, the list opens at "Parties", with that party's kind chosen.
+- An even number has the lower of its kind's two pars, and an odd number the higher.
+- If a party has only one or two of your garments left to spread, its guests start in the others.
 
 ## What's proved
 
@@ -123,6 +125,16 @@ Scores:
 - A room's best is its saved score if that's from par to the deadline, and otherwise it has none.
 - Recording a win leaves that room's best at the lesser of the win and its earlier best, whatever was saved. No other room's score is added, removed or changed.
 
+Parties:
+
+- Every party that's made can be won in its par, which is one of its kind's two, and nobody in it would change clothes until you interfere. That it can't be won faster, and its numbers of guests, watched seats and garments, are only tested.
+- Making a party always ends. It can fail only by running out of stack, or if a number finds no hall in 5,000 drafts and neither does the standby for its kind and par. That all six standbys have a hall is tested.
+- Scores are kept by name, and no party has the name of another party or of a room. So the rules for scores above hold for parties too, and recording a win at one changes no other score. Entering a party changes no score at all.
+- Entering a party puts it first in the list behind "Recent", followed by the four latest others in the order that they had.
+- The search behind "Surprise me" gives a party of the right kind that you haven't won, unless you've won all 999999. That it starts at random is only tested.
+
+A party depends on nothing but its kind and number. The compiler checks that, since the function that makes one can't reach the clock, the storage or the browser's random numbers.
+
 One hat, one outfit and one pair of shoes needs no proof, since the type `Attire` can hold nothing else.
 
 ## What's checked as it runs
@@ -132,15 +144,17 @@ A win that's about to be recorded is checked to be from par to the deadline. Tha
 ## What's only tested
 
 - **Pars.** Each room can be won in its par and no faster. The solver says so, and so does the model in model.tests, which tries every move and calls none of the game's code. Both take it that hats, outfits and shoes spread independently, so both are compared with a plain search of whole halls, on four guests and five moves.
+- **Parties.** Numbers 1 to 50 and 999999 of each kind, 370 others from all over the range and the six standbys are held against the owner's table and the rules of a proper room, and the model confirms their pars. The first fifty are checked for variety. A fingerprint of them fails if a change to the code would change parties that people have already played.
+- **Getting into a party.** Page tests play the owner's cases: numbers, links, "Today" around midnight, "Recent", older saved progress, and choosing somewhere else while guests arrive. Two tabs also wait for guests and win at the same time.
 - **The solver finds the shortest win.** It's compared with the model on 200 random halls of six to ten guests, with mixed bags and up to seven moves.
 - **Hints are the best advice.** They're compared with the model in all twelve rooms, after every first move, and after slips that leave at most six moves. In between, the tests only check that following them wins.
 - **Tips.** tips.tests holds each tip against every way of winning its room in par, or for the Cloakroom plays it out. A tip may not describe a slower win.
 - **All that the page shows and does:** the drawings, arrows, tallies, total of crowns, undo, keys and saving. Page tests read these back, and play all twelve rooms through. In every room, they compare the bubbles and the report with what the guests are then drawn in.
-- **Explanations.** Every seat's is in view in every room, at 1280 by 600 and two taller sizes. Around each room's last move, what guests are said to copy is compared with the round.
-- **Phones.** A room is won by tapping each part of a seat, scrolling changes nothing, and long random runs of taps are compared with the rules above. Every control fits a screen that's 320 pixels wide, and every room fits four sizes of phone on its side. That's in Chromium's imitation of a touch screen, and not on a real phone.
-- **Playing offline.** site/test/offline.mjs loads the built site, stops its server and uses each control.
+- **Explanations.** Every seat's is in view in every room, at 1280 by 600 and two taller sizes, and at 1280 by 600 in the one of the first fifty Balls that has the longest. Around each room's last move, what guests are said to copy is compared with the round.
+- **Phones.** A room is won by tapping each part of a seat, scrolling changes nothing, and long random runs of taps are compared with the rules above. Every control fits a screen that's 320 pixels wide, and every room fits four sizes of phone on its side. At 390 by 800 the controls are in view in every room. Of the parties, the tallest and the widest among the first fifty are tried, both upright and on their side. That's in Chromium's imitation of a touch screen, and not on a real phone.
+- **Playing offline.** site/test/offline.mjs loads the built site, stops its server and uses each control. It also wins a party, and has the browser refuse to copy its link.
 - **Acting in midair.** Moves, undos, restarts, hints, reloads and changes of room are tried during an ordinary, a winning and a losing round, and in long random runs. The page is compared with a plain stack of games after each step.
-- **Nothing goes stale.** Six `tested claim`s in session.stet are checked after every event of a page test: the round on show, the hint, the seat that's pointed at and the move that a finger has chosen all belong to the game in play, which can be undone if it has a move and is the room's new game if it hasn't.
+- **Nothing goes stale.** Seven `tested claim`s in session.stet are checked after every event of a page test: the round on show, the hint, the seat that's pointed at and the move that a finger has chosen all belong to the game in play, which can be undone if it has a move and is the room's new game if it hasn't. The room in hand is the one that the page takes you to be in.
 
 The look and the animation were checked from screenshots. No test covers the style that stops two taps from zooming. The notes are counted by tests, but nobody has listened to them.
 
@@ -152,17 +166,21 @@ The page is all in site/src, where a view's styles are in the .css file beside i
 |-|-|
 | garments, hall, game, attempts, pointing | The rules and their claims |
 | plan, room, palace, cast | The twelve rooms, and who is in them |
+| party, draft, host, stories, venue | What a party is known by, and how it's made into a room |
 | solver, advice | The search behind par and hints |
 | turn, wording, geometry, progress | What the page says, where it draws it, and what it saves |
-| session, commands, sound, speaker | The page's state, keys and music |
-| app, floor, seat, bubble, flights, procession, tray, verdict, tallies, inspector, directory, help | The views |
+| session, link, commands, sound, speaker | The page's state, address, keys and music |
+| app, floor, seat, bubble, flights, procession, tray, verdict, tallies, inspector, directory, parties, score, help | The views |
 | wardrobe, figure, monarch | The drawings |
 
 To add a room, draw its plan in palace.stet and list it in `rooms`. The tests fail if its par is wrong, if its guests would change clothes without you, or until its tip has a test in tips.tests.
 
-The page uses Stet's look, icons, dialog, shortcuts and undo. It leaves out these parts:
+A party is made by drafting halls from random numbers that its par and number seed, until the solver finds one with just that par. Saved scores and shared links depend on every draw, so a change to draft.stet, or to which drafts host.stet accepts, gives people different parties under the same names.
 
-- Tooltips and toasts would cover the guests and arrows that they're about, so explanations go beside the hall and under it.
+The page uses Stet's look, icons, dialog, tabs, toasts, shortcuts and undo. It leaves out these parts:
+
+- Tooltips would cover the guests and arrows that they're about, so explanations go beside the hall and under it. For the same reason, the only toast is for a link to no party.
+- A combobox isn't used for a party's kind, which is a plain choice of three.
 - A zoomable frame isn't used, since a puzzle has to be seen whole and the largest room fits a phone.
 - The data table isn't used for the tallies or a guest's decisions, which are three fixed lines with nothing to sort or filter.
 - List keys move along one axis, and the seats are staggered in two, so Tab goes through them.
