@@ -83,13 +83,14 @@ fn Solver.search(edit self, hall: Hall, moves_left: Size) -> List<Move>? {
   claim if result is some(moves) { wins(hall, moves) and moves.size <= moves_left }
 
   if hall.is_ordinary() { return some([]) }
-  if moves_left == 0 or not @has_time(hall, moves_left) { return none }
   position = (key_of(hall), moves_left)
-  if @dead_ends.has(position) { return none }
+  if moves_left == 0 or @dead_ends.has(position) { return none }
 
-  for move in legal_moves(hall) {
-    next = hall.after_move(move).after_imitation()
-    if @search(next, moves_left - 1) is some(rest) { return [move] + rest }
+  if @has_time(hall, moves_left) {
+    for move in legal_moves(hall) {
+      next = hall.after_move(move).after_imitation()
+      if @search(next, moves_left - 1) is some(rest) { return [move] + rest }
+    }
   }
 
   @dead_ends.add(position)
