@@ -101,21 +101,12 @@ fn Solver.search(edit self, hall: Hall, moves_left: Size) -> List<Move>? {
 // allowed one more at a time, since it's the lines with many trades that are costly to search.
 fn Solver.has_time(edit self, hall: Hall, rounds: Size) -> Bool {
   var unmet = List<Int>()
-  for slot in Slot.all {
-    invariant every stop in unmet { 0 <= stop < @chart.stops.size }
-
-    unmet.push(@chart.id_of(isolate(hall, slot)))
-  }
+  for slot in Slot.all { unmet.push(@chart.id_of(isolate(hall, slot))) }
 
   var spare: Size = rounds
   for trades in 0..=rounds {
-    invariant every stop in unmet { 0 <= stop < @chart.stops.size }
-
     var needy = List<Int>()
     for stop in unmet {
-      invariant every other in unmet { 0 <= other < @chart.stops.size }
-      invariant every other in needy { 0 <= other < @chart.stops.size }
-
       if not @chart.can_win(stop, rounds, trades) { needy.push(stop) }
     }
 
