@@ -91,6 +91,12 @@ Where the owner is silent, this page decides:
 - An even number has the lower of its kind's two pars, and an odd number the higher.
 - If a party has only one or two of your garments left to spread, its guests start in the others.
 
+### How long the guests take
+
+The slowest time measured is **2.6 seconds**, for Ball 732245. A typical Ball takes under 0.1 s. The slowest Reception took 0.4 s, and the slowest Tea Party 0.1 s.
+
+To find those, all 2,999,997 parties were made once in native code, and none needed a standby. The slowest of each kind, including 100 Balls, were then timed in Chromium, from pressing "Enter" until the hall was on the page. Offline, the times were much the same. That was on a server with four AMD EPYC cores, so a slow laptop could take over three seconds for the very slowest Balls.
+
 ## What's proved
 
 These hold for every hall, and not just the twelve. They're about the functions in the rules' files, whenever those return. No proof says what a view draws, or that the page calls them with the right values.
