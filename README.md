@@ -28,6 +28,8 @@ From the owner, and these must always hold:
 - Every kind and number gives a party that can be won in its par, and no faster. It's enough that "no faster" is tested.
 - A kind and number always give the same hall, bag and par, for every player, on any day, whatever was played before.
 - Playing a party never changes the score of another party or of any room.
+- A room or party is marked "Unaided" only by a win there, in par, in a game that had no hints.
+- Asking for a hint never changes the hall, the moves left, a best or any crowns.
 
 Also from the owner:
 
@@ -41,7 +43,7 @@ Also from the owner:
 - It's enough that a hint's "shortest" and "too late" are tested, and not proved.
 - In a window of 1280 by 600 or more, a seat's explanation is wholly in view while you point at it. Once the monarch has arrived, it says what a guest "would have copied".
 - On a phone on its side, the whole hall, the bag and the controls are in view together. The story and the tip may need scrolling.
-- At 390 by 800, Undo, Restart and Hint are wholly in view in every room and party.
+- At 390 by 800, Undo, Restart and Hint are wholly in view in every room and party, and the page's title takes two lines at most.
 
 Where both are silent, this page decides:
 
@@ -60,6 +62,23 @@ Where both are silent, this page decides:
 - If the column beside the hall can't hold everything, the story and the tip give way while you point at a seat.
 - A move's tune stops when you mute it, undo, restart, change room or move again.
 - Once the page has loaded, it needs no connection. Without one, it may pause while it works out a hint.
+
+### Hints, and winning unaided
+
+From the owner, for rooms and parties alike:
+
+- A game's hints are counted beside its moves, as in "2 made, par 4, 1 hint". With none, that line doesn't mention them. They cost no moves and no crowns.
+- A hint counts when the footman answers, even if he only says to undo. Asking again with no move, Undo or Restart in between adds nothing, and nor does a hint that's cut short before he answers.
+- Undoing a move doesn't take a hint back. Restart begins a game with no hints, as a reload or a change of room does.
+- A win says "You took 4 moves and 1 hint, and par is 4.", or "2 hints", or "no hints". A loss doesn't mention them.
+- A win in par with no hints marks that room or party "Unaided". The word is in that win's verdict, and with its crowns in the list of rooms, "Today" and "Recent".
+- The mark is saved and shared between tabs as a best is, and nothing played later takes it away. Scores that were saved before there were marks are kept, without one.
+
+Where the owner is silent, this page decides:
+
+- With no move made, Restart still does nothing, even after a hint. To be rid of that count, make a move and restart, or reload.
+- Undoing a restart brings back the earlier game with its own count. Hints heard since the restart belong to the game that's dropped.
+- A saved mark is believed only beside a saved best of par, since no game could give it otherwise.
 
 ### Parties
 
