@@ -111,6 +111,12 @@ aside :global(h3) { margin: 0; font-size: 1.05rem }
   h2 { font-size: 1.25rem }
 }
 
+/* A touch screen's buttons are larger, and would leave the title a word to each line. */
+@media (max-width: 28rem) {
+  header { gap: 0; padding-right: 0.25rem }
+  header button { min-width: 2.75rem; padding-inline: 0.35rem; font-size: 0.875rem }
+}
+
 @media (max-width: 22.4rem) {
   h1 { flex-basis: 100%; padding-top: 0.6rem }
 }

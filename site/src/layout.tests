@@ -171,6 +171,25 @@ test "at 390 by 800, Undo, Restart and Hint are wholly in view in every room" {
   expect_in_view(tab, "h1, .choices button", tall_phone, frames: ".palace")
 }
 
+// A line of the title is about 20 pixels high, so a third would reach the edges of the bar.
+fn expect_short_title(tab: BrowserTab) {
+  (title, bar) = (tab.bounding_box(css("h1")), tab.bounding_box(css(".palace > header")))
+  expect title.height < 45.0 and bar.height == 56.0
+}
+
+test "on a phone, the title takes two lines at most, in a party as in a room" {
+  set_time_limit(120s)
+  tab = open_phone()
+  tab.resize(each(390, 375, 360), 800)
+  enter(tab, 12)
+  expect_short_title(tab)
+  attend(tab, Party { kind: :ball, number: 5 })
+  expect_short_title(tab)
+  for box in tab.bounding_boxes(css("header button")) {
+    expect box.width >= 44.0 and box.height >= 44.0
+  }
+}
+
 // The one of a kind's first fifty parties that has the most of something.
 fn extreme(kind: Kind, measure: fn(Room) -> F64) -> Party {
   parties = List.filled_by(50, i => Party { kind, number: i + 1 })
