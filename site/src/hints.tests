@@ -1,6 +1,6 @@
 import test_tabs { BrowserTab, css, open_tab, wait }
 import ./palace { rooms }
-import ./playing { Silence, choose, fidget, follow_hints, marks, status }
+import ./playing { Silence, choose, countdown, enter, fidget, follow_hints, give, marks, status }
 import ./speaker { Speaker }
 
 with test_tabs, Speaker = Silence {}
@@ -33,6 +33,51 @@ test "a hint that's still on its way when you move is dropped" {
   expect status(tab) == "The footman is thinking…"
   choose(tab, "2")
   expect status(tab) == "You move to chair 2. Nobody copies anything."
+  expect countdown(tab)[1] == "1 made, par 4"
+}
+
+test "a hint counts once, when it's answered, and undoing a move doesn't take it back" {
+  tab = open_tab("/")
+  tab.press("h")
+  expect countdown(tab)[1] == "0 made, par 4"
+  wait(100ms)
+  tab.click("Slippers")
+  _ = ask(tab)
+  expect countdown(tab) == ["The monarch arrives in 7 moves", "0 made, par 4, 1 hint"]
+  give(tab, "Nightcap", "D")
+  _ = ask(tab)
+  expect countdown(tab)[1] == "1 made, par 4, 2 hints"
+  tab.click("Undo")
+  expect countdown(tab)[1] == "0 made, par 4, 2 hints"
+  _ = ask(tab)
+  expect countdown(tab)[1] == "0 made, par 4, 3 hints"
+}
+
+test "a hint to undo counts, and each game keeps its own count when a restart is undone" {
+  tab = open_tab("/")
+  fidget(tab, 4)
+  expect ask(tab).ends_with("Undo 2 moves.”") and countdown(tab)[1] == "4 made, par 4, 1 hint"
+  tab.click("Restart")
+  expect countdown(tab)[1] == "0 made, par 4"
+  follow_hints(tab, 2)
+  for count in ["1 made, par 4, 2 hints", "0 made, par 4, 2 hints", "4 made, par 4, 1 hint"] {
+    tab.click("Undo")
+    expect countdown(tab)[1] == count
+  }
+}
+
+test "a reload or a change of room begins with no hints" {
+  tab = open_tab("/")
+  _ = ask(tab)
+  enter(tab, 1)
+  expect countdown(tab)[1] == "0 made, par 4, 1 hint"
+  if each(true, false) {
+    for room in [6, 1] { enter(tab, room) }
+  } else {
+    tab.reload()
+  }
+
+  expect countdown(tab)[1] == "0 made, par 4"
 }
 
 test "following the hints wins every room in par" {

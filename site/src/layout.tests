@@ -1,11 +1,12 @@
-import test_tabs { BoundingBox, BrowserTab, css, open_tab }
+import test_tabs { BoundingBox, BrowserTab, css, open_tab, wait }
 import ./geometry { extent }
 import ./hall { Hall }
 import ./host { host }
 import ./palace { rooms }
 import ./party { Kind, Party }
 import ./playing {
-  Silence, attend, dress_the_duke, enter, follow_hints, let_in, open_phone, run_out_of_time,
+  Silence, attend, choose, countdown, dress_the_duke, enter, follow_hints, let_in, marks,
+  open_phone, run_out_of_time,
 }
 import ./room { Room }
 import ./speaker { Speaker }
@@ -187,6 +188,35 @@ test "on a phone, the title takes two lines at most, in a party as in a room" {
   expect_short_title(tab)
   for box in tab.bounding_boxes(css("header button")) {
     expect box.width >= 44.0 and box.height >= 44.0
+  }
+}
+
+test "at 390 by 800, a Ball's count of hints is in view with the controls, under a short title" {
+  tab = if each(true, false) { open_phone() } else { open_tab("/") }
+  tab.resize(tall_phone.0, tall_phone.1)
+  attend(tab, Party { kind: :ball, number: 5 })
+  follow_hints(tab, 2)
+  expect tab.texts(css(".countdown span")) == ["2 made, par 8, 2 hints"]
+  expect_in_view(tab, "h1, .countdown > *, .controls button", tall_phone, frames: ".palace")
+  expect_short_title(tab)
+}
+
+test "a dozen hints in the longest game add no line to the countdown" {
+  set_time_limit(120s)
+  tab = open_phone()
+  enter(tab, 12)
+  for _ in 0..12 {
+    tab.press("h")
+    wait(100ms)
+    choose(tab, marks(tab, ".seat.open").first_bytes(1))
+    tab.press("u")
+  }
+
+  expect countdown(tab) == ["The monarch arrives in 12 moves", "0 made, par 9, 12 hints"]
+  for size in [tall_phone, (360, 740), (344, 740), (667, 375)] {
+    tab.resize(size.0, size.1)
+    expect tab.bounding_box(css(".countdown")).height < 30.0
+    expect_in_view(tab, ".countdown > *", size, frames: ".countdown")
   }
 }
 

@@ -63,7 +63,7 @@ test "a reload starts a party again, and a new tab opens wherever was entered la
   let_in()
   expect whereabouts(second) == "Tea Party 3: 0 made, par 4" and second.address() == "/?party=tea-3"
   enter(second, 6)
-  expect whereabouts(first) == "Tea Party 3: 1 made, par 4"
+  expect whereabouts(first) == "Tea Party 3: 1 made, par 4, 1 hint"
   first.reload()
   let_in()
   expect whereabouts(first) == "Tea Party 3: 0 made, par 4" and first.is_disabled("Undo")

@@ -26,6 +26,8 @@ type Hint = unasked | asked | heard
 type Expected {
   room: Int = 0,
   games: List<Game> = [rooms[0].new_game()],
+  // One count for each game that Restart has set aside, and last the one for the game in play.
+  hint_counts: List<Int> = [0],
   best: Map<Int, Int> = Map(),
   in_the_air: Turn? = none,
   pauses_left: Int = 0,
@@ -34,10 +36,12 @@ type Expected {
 
 fn Expected.game(self) -> read Game { @games[@games.size - 1] }
 
+fn Expected.hints(self) -> Int { @hint_counts[@hint_counts.size - 1] }
+
 fn Expected.settle(edit self) { (@in_the_air, @hint) = (none, :unasked) }
 
 fn Expected.open(edit self, room: Int) {
-  (@room, @games) = (room, [rooms[room].new_game()])
+  (@room, @games, @hint_counts) = (room, [rooms[room].new_game()], [0])
   @settle()
 }
 
@@ -67,12 +71,14 @@ fn Expected.take_step(edit self, tab: BrowserTab, step: Step) {
       tab.press("u")
       if @games.size == 1 { return }
       _ = @games.pop()
+      if game.moves.is_empty() { _ = @hint_counts.pop() }
       @settle()
     }
     :restart => {
       tab.press("r")
       if game.moves.is_empty() { return }
       @games.push(rooms[@room].new_game())
+      @hint_counts.push(0)
       @settle()
     }
     :enter(room) => {
@@ -91,7 +97,10 @@ fn Expected.take_step(edit self, tab: BrowserTab, step: Step) {
       wait(pause)
       @pauses_left -= 1
       if @pauses_left <= 0 { @in_the_air = none }
-      if @hint == :asked { @hint = :heard }
+      if @hint == :asked {
+        @hint = :heard
+        @hint_counts[@hint_counts.size - 1] += 1
+      }
     }
   }
 }
@@ -111,9 +120,15 @@ fn Expected.check(self, tab: BrowserTab) {
   // A seat that's pointed at would show a preview.
   tab.hover(css("h1"))
 
-  // The move counts at once.
+  // The move counts at once, and a hint when it's answered.
+  hints = match @hints() {
+    0 => ""
+    1 => ", 1 hint"
+    else => ", {@hints()} hints"
+  }
+
   expect tab.texts(css("h2, .countdown span"))
-    == [room.name, "{game.moves.size} made, par {room.par}"]
+    == [room.name, "{game.moves.size} made, par {room.par}{hints}"]
   expect tab.is_disabled("Undo") == (@games.size == 1)
   expect tab.is_disabled("Restart") == game.moves.is_empty()
   expect tab.count(css("{seat_selector(hall, hall.your_seat)}[aria-label^='You,']")) == 1
@@ -203,4 +218,20 @@ test "the page follows a long run of hurried moves, undos, restarts and changes 
 
   expected.follow(open_tab("/"), steps)
   expect not expected.best.is_empty()
+}
+
+test "the count of hints follows a long run of hints, moves, undos and restarts" {
+  set_time_limit(300s)
+  var rng = random.new(each(0..3)), expected = Expected {}
+  steps = List.filled_by(60, _ => rng.below(10)).flat_map(choice => match choice {
+    0..=2 => List.filled(1, Step.good_move)
+    3 | 4 => [:hint, :pause]
+    5 => [:hint]
+    6 | 7 => [:undo]
+    8 => [:restart]
+    else => [:pause]
+  })
+
+  expected.follow(open_tab("/"), steps)
+  expect expected.hint_counts.sum() > 0
 }

@@ -25,14 +25,14 @@ test "today is the local day on which the list was opened, and midnight disturbs
   let_in()
   follow_hints(tab, 1)
   wait(2m)
-  expect whereabouts(tab) == "Reception 270108: 1 made, par 5"
+  expect whereabouts(tab) == "Reception 270108: 1 made, par 5, 1 hint"
 
   list_parties(tab)
   expect tab.texts(css(".today strong")) == ["Tea Party 270109", "Reception 270109", "Ball 270109"]
   expect tab.texts(css(".recent strong")) == ["Reception 270108"]
   tab.click(css(".recent .party"))
   let_in()
-  expect whereabouts(tab) == "Reception 270108: 1 made, par 5"
+  expect whereabouts(tab) == "Reception 270108: 1 made, par 5, 1 hint"
 }
 
 test "a number that's no party's is refused and the game stays, but spaces and zeros are ignored" {

@@ -1,4 +1,5 @@
 .wall {
+  container-type: inline-size;
   display: grid;
   justify-items: center;
   padding-top: 0.6rem;
@@ -63,16 +64,17 @@
   transition: left 0.9s ease-in-out;
 }
 
+/* On a phone this shrinks a little, so that a count of hints needs no second line. */
 .countdown {
   display: flex;
   justify-content: center;
-  gap: 1.25rem;
+  gap: min(1.25rem, 2.5cqw);
   width: 100%;
   margin: 0;
   padding: 0.2rem 0.5rem;
   border-top: 2px solid #d9b65e;
   background: oklch(0.28 0.06 var(--hue));
-  font-size: 0.875rem;
+  font-size: clamp(0.75rem, 3.5cqw, 0.875rem);
 }
 
 .countdown.urgent { background: #9c1f35 }

@@ -5,7 +5,7 @@ import ./venue { Venue }
 
 pub view Procession() {
   (made, left) = (session.game.moves.size, session.game.moves_left())
-  deadline = session.game.deadline
+  (deadline, hints) = (session.game.deadline, session.game.hints)
 
   // There's no need to dawdle once you're ready.
   reached = if session.has_verdict { deadline } else { made }
@@ -26,7 +26,10 @@ pub view Procession() {
           "The monarch has arrived"
         }
       </strong>
-      <span>"{made} made, par {session.room.par}"</span>
+      <span>
+        "{made} made, par {session.room.par}"
+        if hints > 0 { ", {hints.with_noun("hint", "hints")}" }
+      </span>
     </p>
   </div>
 }

@@ -86,7 +86,7 @@ pub live forecast: List<Imitation> = if @is_playing and @sweeping is none {
   []
 }
 
-var hint: Advice? = none
+live hint: Advice? = @attempts.hint
 pub live hinted: Move? = if @hint is some(:play(move, _)) { move } else { none }
 
 // An answer to the last thing that you tried, if that wasn't a move.
@@ -113,7 +113,9 @@ tested claim if @hinted is some(move) { @game.allows(move) }
 tested claim if @pointed is some(seat) { 0 <= seat < @game.hall.seats.size }
 tested claim if @attention is :finger(seat, some(move)) { move_at(seat) == some(move) }
 tested claim @can_undo or @game.moves.is_empty()
-tested claim if @game.moves.is_empty() { @game == @room.new_game() }
+tested claim if @game.moves.is_empty() {
+  @game.hall == @room.hall and @game.deadline == @room.deadline()
+}
 tested claim venue_named(@room.name) == some(@venue)
 
 // Picking a garment again puts it back.
@@ -200,7 +202,8 @@ action ask_footman() {
   skip if running
 
   (start, now) = (copy @room.hall, copy @game)
-  @hint = await worker.run(() => advise(start, now)) else advise(start, now)
+  advice = await worker.run(() => advise(start, now)) else advise(start, now)
+  @attempts.hear(advice)
 }
 
 // Choosing where you are keeps the game, even if you had set out for a party.
@@ -273,7 +276,7 @@ pub fn restart() {
 fn forget_turn() {
   ask_footman.stop()
   sound.hush()
-  (@last_turn, @pocket, @hint) = (none, none, none)
+  (@last_turn, @pocket) = (none, none)
   change_mind()
 }
 
