@@ -1,4 +1,5 @@
-// What's remembered between visits: the best score in each room or party, and where you left off.
+// What's remembered between visits: the best score in each room or party, whether it's been won
+// unaided, and where you left off.
 import json { Json }
 import ./palace { rooms }
 import ./party { Kind, Party, PartyNumber, last_number }
@@ -10,6 +11,7 @@ const most_recent = 5
 // private, since saved text can hold any number and only `best` knows which to believe.
 pub type Progress {
   fewest_moves: Map<Text, Int> = Map(),
+  unaided: Set<Text> = Set(),
   pub last_room: Text = "",
   pub readonly recent: List<Party> = [],
 }
@@ -29,7 +31,14 @@ pub fn Progress.best(self, card: Scorecard) -> Int? {
   if card.is_possible_score(moves) { moves } else { none }
 }
 
-pub fn Progress.record_win(edit self, card: Scorecard, moves: Int) {
+// No game could give a mark without a best of par, so a saved one counts only beside that.
+pub fn Progress.is_unaided(self, card: Scorecard) -> Bool {
+  claim result == (@unaided.has(card.name) and @crowns(card) == 3)
+
+  @unaided.has(card.name) and @best(card) == some(Int(card.par))
+}
+
+pub fn Progress.record_win(edit self, card: Scorecard, moves: Int, hints: Int) {
   require card.is_possible_score(moves)
   claim @best(card) == some(min(moves, old @best(card) else moves))
 
@@ -42,6 +51,21 @@ pub fn Progress.record_win(edit self, card: Scorecard, moves: Int) {
   }
 
   claim @last_room == old @last_room and @recent == old @recent
+
+  // Just a win in par with no hints earns the mark, and no later win takes it away.
+  claim @is_unaided(card) == (old @is_unaided(card) or (moves == card.par and hints == 0))
+
+  // No win gives or takes a mark anywhere else.
+  claim every other: Scorecard {
+    other.name == card.name or @is_unaided(other) == old @is_unaided(other)
+  }
+
+  // A saved mark that wasn't believed is dropped, or a hinted win in par would bring it to life.
+  if card.is_unaided_win(moves, hints) {
+    @unaided.add(card.name)
+  } else if not @is_unaided(card) {
+    @unaided.swap_remove(card.name)
+  }
 
   @fewest_moves[card.name] = min(moves, @best(card) else moves)
 }
@@ -56,6 +80,7 @@ pub fn Progress.total_crowns(self) -> Int { rooms.sum(room => @crowns(room.card(
 
 pub fn Progress.attend(edit self, party: Party) {
   claim @last_room == party.name() and identical(@fewest_moves, old @fewest_moves)
+  claim identical(@unaided, old @unaided)
 
   // It's now the newest, and the four latest others follow in the order that they had.
   spec earlier = (old @recent).filter(other => other != party)

@@ -29,6 +29,10 @@ pub fn Scorecard.is_possible_score(self, moves: Int) -> Bool {
   @par <= moves <= Int(@par) + spare_moves
 }
 
+pub fn Scorecard.is_unaided_win(self, moves: Int, hints: Int) -> Bool {
+  moves == @par and hints == 0
+}
+
 pub fn Scorecard.crowns_for(self, moves: Int) -> Int {
   claim if moves == @par { result == 3 }
   claim if moves == @par + 1 { result == 2 }

@@ -186,8 +186,8 @@ action sweep(time: Duration) {
 }
 
 fn record_win() {
-  (won, moves) = (@room.card(), @game.moves.size)
-  @saved.change(it => it.record_win(won, moves))
+  (won, moves, hints) = (@room.card(), @game.moves.size, @game.hints)
+  @saved.change(it => it.record_win(won, moves, hints))
 }
 
 pub fn ask_for_hint() {
