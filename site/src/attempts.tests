@@ -31,7 +31,7 @@ test "a score counts only the game in play, and a restart's own moves are undone
   dress_the_duke(tab)
   saved = tab.stored(:local, "progress")
   for step in ["Restart", "Undo"] { tab.click(step) }
-  expect tab.texts(css(".result")) == ["You took 4 moves, and par is 4."]
+  expect tab.texts(css(".result")) == ["You took 4 moves and no hints, and par is 4."]
   expect tab.attribute(css(".verdict .crowns"), "aria-label") == "3 of 3 crowns"
   undo_times(tab, 4)
   expect countdown(tab) == ["The monarch arrives in 7 moves", "0 made, par 4"]

@@ -31,7 +31,7 @@ test "moves made while garments are in the air all count" {
   tab.click(css("[data-mark='1']"))
   expect tab.count(css(".verdict")) == 0
   wait(1100ms)
-  expect tab.texts(css(".result")) == ["You took 4 moves, and par is 4."]
+  expect tab.texts(css(".result")) == ["You took 4 moves and no hints, and par is 4."]
 }
 
 test "an undo or a restart in midair leaves nothing behind" {

@@ -85,7 +85,8 @@ test "following the hints wins every room in par" {
   tab = open_tab("/")
   for room in rooms {
     follow_hints(tab, room.par)
-    expect tab.texts(css(".result")) == ["You took {room.par} moves, and par is {room.par}."]
+    expect tab.texts(css(".result"))
+      == ["You took {room.par} moves and {room.par} hints, and par is {room.par}."]
     tab.click(css(".verdict .primary"))
   }
 

@@ -4,7 +4,16 @@
 .gold { fill: var(--gold) }
 .scepter { stroke: #d9a72e; stroke-width: 4; stroke-linecap: round }
 
-.crowns { display: inline-flex; gap: 0.1em; vertical-align: -0.1em }
+.honors { display: inline-flex; flex-wrap: wrap; justify-content: center; align-items: center; gap: 1px 0.25em }
+.crowns { display: inline-flex; gap: 0.1em }
 .crowns svg { width: 1.3em }
 .missed { opacity: 0.28 }
 .missed .gold { fill: none }
+
+.unaided {
+  padding: 0 0.45em;
+  border-radius: 1em;
+  background: var(--ink);
+  color: var(--gold);
+  font: 700 max(0.7rem, 0.55em) / 1.25 var(--font-sans);
+}

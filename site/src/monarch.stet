@@ -32,10 +32,13 @@ view CrownShape() {
   <path class="gold" d="M-12 9L-15-7L-7 0L0-11L7 0L15-7L12 9Z"/>
 }
 
-pub view Crowns(count: Int) {
-  <span class="crowns" role="img" aria-label="{count} of {most_crowns} crowns">
-    for place in 0..most_crowns {
-      <svg viewBox="-17 -13 34 24" class.missed={place >= count}><CrownShape/></svg>
-    }
+pub view Crowns(count: Int, is_unaided: Bool = false) {
+  <span class="honors">
+    <span class="crowns" role="img" aria-label="{count} of {most_crowns} crowns">
+      for place in 0..most_crowns {
+        <svg viewBox="-17 -13 34 24" class.missed={place >= count}><CrownShape/></svg>
+      }
+    </span>
+    if is_unaided { <span class="unaided">"Unaided"</span> }
   </span>
 }

@@ -145,7 +145,8 @@ test "a party's win is its own, leaves older progress alone, and leads to anothe
   tab.visit("/")
   attend(tab, tea(17))
   follow_hints(tab, 4)
-  expect tab.texts(css(".best, .result")) == ["Your best: 4", "You took 4 moves, and par is 4."]
+  expect tab.texts(css(".best, .result"))
+    == ["Your best: 4", "You took 4 moves and 4 hints, and par is 4."]
   expect tab.attribute(css(".verdict .crowns"), "aria-label") == "3 of 3 crowns"
   expect tab.texts(css(".quote")) == ["“Good heavens, we are overdressed. Fetch our slippers.”"]
   expect tab.texts(css(".choices button")) == ["Undo", "Restart", "Another party"]

@@ -86,7 +86,7 @@ test "quick pairs of taps all count while garments are flying" {
 
   tap_seats(tab, "22")
   wait(1100ms)
-  expect tab.texts(css(".result")) == ["You took 4 moves, and par is 4."]
+  expect tab.texts(css(".result")) == ["You took 4 moves and no hints, and par is 4."]
 }
 
 test "a garment, Undo, Restart and Hint each end a preview, by a tap or by their keys" {

@@ -11,12 +11,20 @@
 
 .verdict.won { background: #e0effe }
 .portrait { flex: none; height: 6.3rem }
-.words { flex: 1 1 13rem; display: grid; gap: 0.15rem }
+.words { container-type: inline-size; flex: 1 1 13rem; display: grid; gap: 0.15rem }
 .words > * { margin: 0 }
-h3 { font-size: 1.45rem; line-height: 1.15 }
+h3 { display: flex; flex-wrap: wrap; align-items: center; gap: 0 0.25em; font-size: 1.45rem; line-height: 1.15 }
+.reward { display: flex }
 .quote { font: italic 1.05rem / 1.25 var(--font-heading) }
 .result { font-size: 0.875rem }
 .choices { display: flex; flex-wrap: wrap; justify-content: end; gap: 0.4rem }
+
+/* Where the mark or the hints need another line, the other lines make room for it. */
+@container (max-width: 23rem) {
+  h3 { font-size: 1.25rem }
+  .reward { font-size: 1rem }
+  .quote, .result { line-height: 1.15 }
+}
 
 @keyframes appear {
   from { opacity: 0 }
@@ -31,5 +39,6 @@ h3 { font-size: 1.45rem; line-height: 1.15 }
   .verdict { flex-flow: column; justify-content: center; padding: 0.4rem; border: none; text-align: center }
   .portrait { height: min(6.3rem, 20svh) }
   .words, .choices { flex: none }
-  .choices { justify-content: center }
+  .words { align-self: stretch }
+  h3, .choices { justify-content: center }
 }

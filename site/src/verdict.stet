@@ -4,8 +4,10 @@ import ./session
 
 pub view Verdict(children: view()) {
   has_won = session.game.outcome() == :won
-  moves = session.game.moves.size
-  crowns = session.room.card().crowns_for(moves)
+  (moves, hints) = (session.game.moves.size, session.game.hints)
+  card = session.room.card()
+  crowns = card.crowns_for(moves)
+  help = if hints == 0 { "no hints" } else { hints.with_noun("hint", "hints") }
 
   <div class="verdict" class.won={has_won}>
     <div class="portrait">
@@ -13,9 +15,14 @@ pub view Verdict(children: view()) {
     </div>
     <div class="words" role="alert">
       if has_won {
-        <h3>"Perfectly ordinary " <Crowns count={crowns}/></h3>
+        <h3>
+          "Perfectly ordinary "
+          <span class="reward">
+            <Crowns count={crowns} is_unaided={card.is_unaided_win(moves, hints)}/>
+          </span>
+        </h3>
         <p class="quote">{praise(crowns, session.venue.is_last_room())}</p>
-        <p class="result">"You took {moves} moves, and par is {session.room.par}."</p>
+        <p class="result">"You took {moves} moves and {help}, and par is {session.room.par}."</p>
       } else {
         <h3>"You have been noticed"</h3>
         <p class="quote">"“Is that person in their night things? At our coronation?”"</p>

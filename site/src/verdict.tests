@@ -1,5 +1,5 @@
 import test_tabs { css, open_tab }
-import ./playing { Silence, choose, countdown, dress_the_duke, fidget, give }
+import ./playing { Silence, choose, countdown, dress_the_duke, fidget, follow_hints, give }
 import ./speaker { Speaker }
 
 with test_tabs, Speaker = Silence {}
@@ -29,16 +29,30 @@ test "the tallies count the guests in each of your garments, and not you" {
 test "a win in par earns three crowns" {
   tab = open_tab("/")
   dress_the_duke(tab)
-  expect tab.texts(css(".result")) == ["You took 4 moves, and par is 4."]
+  expect tab.texts(css(".result")) == ["You took 4 moves and no hints, and par is 4."]
   expect tab.attribute(css(".verdict .crowns"), "aria-label") == "3 of 3 crowns"
+  expect tab.texts(css(".verdict .unaided")) == ["Unaided"]
+}
+
+test "a hint costs no crown, but the verdict counts it and isn't marked" {
+  tab = open_tab("/")
+  follow_hints(tab, 1)
+  for garment in ["Pajamas", "Slippers"] { give(tab, garment, "D") }
+  choose(tab, "2")
+
+  // Undoing a restart brings the hint back with the win.
+  for step in ["Restart", "Undo"] { tab.click(step) }
+  expect tab.texts(css(".result")) == ["You took 4 moves and 1 hint, and par is 4."]
+  expect tab.attribute(css(".verdict .crowns"), "aria-label") == "3 of 3 crowns"
+  expect not tab.is_visible("Unaided")
 }
 
 test "a slow win earns one" {
   tab = open_tab("/")
   fidget(tab, 2)
   dress_the_duke(tab)
-  expect tab.texts(css(".result")) == ["You took 6 moves, and par is 4."]
-  expect tab.count(css(".verdict .crowns .missed")) == 2
+  expect tab.texts(css(".result")) == ["You took 6 moves and no hints, and par is 4."]
+  expect tab.count(css(".verdict .crowns .missed")) == 2 and not tab.is_visible("Unaided")
 }
 
 test "when the moves run out you lose, and can only start again" {

@@ -101,7 +101,7 @@ try {
     await click("[data-mark=D]");
   }
   await click("[data-mark='2']");
-  await expectText(".result", /You took 4 moves/);
+  await expectText(".result", /You took 4 moves and no hints/);
   await click(".verdict .primary");
   await expectText("h2", /The Grand Staircase/);
   await click("header button");
@@ -125,7 +125,7 @@ try {
     if (await ask(".pocket.hinted", "isConnected")) await click(".pocket.hinted");
     await click(".seat.hinted");
   }
-  await expectText(".result", /You took 5 moves, and par is 5\./);
+  await expectText(".result", /You took 5 moves and 5 hints, and par is 5\./);
 
   // A page test's clipboard never refuses, so that's tried here.
   const refuse = "writeText = () => Promise.reject(new DOMException('', 'NotAllowedError'))";
