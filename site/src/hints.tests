@@ -1,15 +1,11 @@
-import test_tabs { BrowserTab, css, open_tab, wait }
+import test_tabs { css, open_tab, wait }
 import ./palace { rooms }
-import ./playing { Silence, choose, countdown, enter, fidget, follow_hints, give, marks, status }
+import ./playing {
+  Silence, ask, choose, countdown, enter, fidget, follow_hints, give, marks, status,
+}
 import ./speaker { Speaker }
 
 with test_tabs, Speaker = Silence {}
-
-fn ask(tab: BrowserTab) -> Text {
-  tab.click("Hint")
-  wait(100ms)
-  status(tab)
-}
 
 test "a hint names the next move and lights it up, until a move is made" {
   tab = open_tab("/")

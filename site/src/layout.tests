@@ -1,3 +1,4 @@
+import json
 import test_tabs { BoundingBox, BrowserTab, css, open_tab, wait }
 import ./geometry { extent }
 import ./hall { Hall }
@@ -6,8 +7,9 @@ import ./palace { rooms }
 import ./party { Kind, Party }
 import ./playing {
   Silence, attend, choose, countdown, dress_the_duke, enter, follow_hints, let_in, marks,
-  open_phone, run_out_of_time,
+  open_phone, run_out_of_time, win_unaided,
 }
+import ./progress { Progress }
 import ./room { Room }
 import ./speaker { Speaker }
 import ./wording { audience, watch_list }
@@ -313,6 +315,56 @@ test "on a phone, the parties are in reach without scrolling, even from the last
     tab.tap(css("[data-mark='2']"))
     expect tab.texts(css(".countdown span")) == ["{made} made, par 4"]
   }
+}
+
+test "a verdict with the mark fits a phone either way up, and a laptop" {
+  set_time_limit(120s)
+  tab = open_phone()
+  index = each(0, 11)
+  enter(tab, index + 1)
+  tab.resize(tall_phone.0, tall_phone.1)
+  win_unaided(tab, rooms[index])
+  expect tab.is_visible("Unaided")
+  for size in [tall_phone, (844, 330), (667, 375), (1280, 600)] {
+    tab.resize(size.0, size.1)
+    expect_in_view(tab, "h1, .seat", size, frames: ".palace")
+    expect_in_view(tab, ".portrait, .words > *, .unaided, .choices button", size, frames: ".bar")
+  }
+}
+
+// Progress in which every room is marked, and so are today's parties and five recent ones.
+fn all_marked() -> Text {
+  var progress = Progress()
+  for room in rooms { progress.record_win(room.card(), room.par, 0) }
+  for number in [999_999, 270301] {
+    for kind in Kind.all {
+      party = Party { kind, number }
+      progress.attend(party)
+      progress.record_win(party.card(), party.par(), 0)
+    }
+  }
+
+  json.encode(progress)
+}
+
+test "the lists fit as well with every mark as with none" {
+  set_time_limit(120s)
+  (is_phone, size, wing, shown, count) = each(
+    (false, (1280, 600), "Rooms", ".room", 12),
+    (false, (1280, 600), "Parties", ".party", 8),
+    (true, tall_phone, "Parties", ".party", 8),
+    (true, (320, 568), "Parties", ".today .party", 3),
+    (true, (844, 330), "Parties", ".today .party", 3),
+  )
+
+  tab = if is_phone { open_phone() } else { open_tab("/") }
+  tab.resize(size.0, size.1)
+  tab.store(:local, "progress", all_marked())
+  tab.click("Room 1 of 12")
+  tab.click(wing)
+  expect tab.count(css("{shown} .unaided")) == count
+  expect_in_view(tab, shown, size, frames: "dialog, .wing")
+  expect not tab.overflows_horizontally(css(".wing, {shown}"))
 }
 
 test "no run of clicks and reloads breaks the page" {

@@ -29,6 +29,7 @@ type Expected {
   // One count for each game that Restart has set aside, and last the one for the game in play.
   hint_counts: List<Int> = [0],
   best: Map<Int, Int> = Map(),
+  unaided: Set<Int> = Set(),
   in_the_air: Turn? = none,
   pauses_left: Int = 0,
   hint: Hint = :unasked,
@@ -52,6 +53,7 @@ fn Expected.play(edit self, tab: BrowserTab, move: Move) {
   if not game.play(move) { return }
   made = game.moves.size
   if game.outcome() == :won { @best[@room] = min(made, @best.get(@room) else made) }
+  if game.outcome() == :won and made == rooms[@room].par and @hints() == 0 { @unaided.add(@room) }
   @games.push(game)
   @pauses_left = if turn.imitations.is_empty() { 2 } else { 3 }
   (@in_the_air, @hint) = (turn, :unasked)
@@ -165,6 +167,9 @@ fn Expected.follow(edit self, tab: BrowserTab, steps: [Step]) {
   expect tab.texts(css(".room small")) == List.filled_by(rooms.size, room => {
     "Par {rooms[room].par}{@best.get(room).map(best => ", your best {best}") else ""}"
   })
+
+  marked = @unaided.keys().map(room => ".room:nth-of-type({room + 1}) .unaided")
+  expect has_exactly(tab, ".room .unaided", marked)
 }
 
 const interruptions: List<Step> = [

@@ -10,10 +10,11 @@
 .missed { opacity: 0.28 }
 .missed .gold { fill: none }
 
+/* This is no taller than the crowns beside it. */
 .unaided {
   padding: 0 0.45em;
   border-radius: 1em;
   background: var(--ink);
   color: var(--gold);
-  font: 700 max(0.7rem, 0.55em) / 1.25 var(--font-sans);
+  font: 700 max(0.7rem, 0.55em) / 1.14 var(--font-sans);
 }

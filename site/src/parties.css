@@ -30,4 +30,7 @@ form p { grid-column: 1 / -1; min-height: 1lh; font-size: 0.875rem }
 
 @media (max-width: 44rem) {
   form { grid-template-columns: repeat(2, minmax(0, 1fr)) }
+
+  /* "Unaided" may need a line under the crowns here, so the rest closes up. */
+  .party { gap: 0.1rem; padding-block: 0.3rem; line-height: 1.15 }
 }

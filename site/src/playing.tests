@@ -1,5 +1,6 @@
 // Steps that the page tests share.
 import test_tabs { BrowserTab, css, open_blank_tab, open_tab, wait }
+import ./advice { advise }
 import ./garments { Garment, Slot, Style }
 import ./hall { Hall, Move }
 import ./party { Kind, Party }
@@ -148,6 +149,24 @@ pub fn open_party(code: Str) -> BrowserTab {
 // The name of the room or party, and the count of its moves.
 pub fn whereabouts(tab: BrowserTab) -> Text {
   tab.texts(css("main h2, .countdown span")).join(": ")
+}
+
+// Asks for a hint, and returns what the footman says.
+pub fn ask(tab: BrowserTab) -> Text {
+  tab.click("Hint")
+  wait(100ms)
+  status(tab)
+}
+
+// Wins a room that has just been entered, in par and by the moves that hints would give.
+pub fn win_unaided(tab: BrowserTab, room: Room) {
+  var game = room.new_game()
+  while game.outcome() == :playing {
+    :play(move, _) = advise(room.hall, game) else panic("a room can be won")
+    tab.click(aim(tab, game.hall, move))
+    wait(1100ms)
+    expect game.play(move)
+  }
 }
 
 pub fn follow_hints(tab: BrowserTab, moves: Int) {

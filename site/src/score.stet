@@ -6,7 +6,7 @@ import ./session
 pub view Score(card: Scorecard) {
   progress = session.saved.value
 
-  <Crowns count={progress.crowns(card)}/>
+  <Crowns count={progress.crowns(card)} is_unaided={progress.is_unaided(card)}/>
   <small>
     "Par {card.par}"
     if progress.best(card) is some(best) { ", your best {best}" }

@@ -1,0 +1,144 @@
+import test_tabs { BrowserTab, css, open_blank_tab, open_tab, wait }
+import ./host { host }
+import ./party { Party }
+import ./playing {
+  Silence, ask, attend, choose, countdown, dress_the_duke, enter, fidget, follow_hints, give,
+  let_in, list_parties, win_unaided,
+}
+import ./palace { rooms }
+import ./speaker { Speaker }
+
+with test_tabs, Speaker = Silence {}
+
+// The total of crowns, what's said of the Cloakroom, and then each room that's marked.
+fn scores(tab: BrowserTab) -> List<Text> {
+  tab.click(css("header button", showing: "Room"))
+  tab.click("Rooms")
+  found =
+    tab.texts(css(".total, .room:first-child small")) + tab.texts(css(".room:has(.unaided) strong"))
+  tab.click("Close")
+  found
+}
+
+const unmarked: List<Text> = ["3 of 36 crowns", "Par 4, your best 4"]
+const marked: List<Text> = unmarked + ["1. The Cloakroom"]
+
+// A win's crowns, any mark, and its sentence.
+fn verdict(tab: BrowserTab) -> List<Text> {
+  crowns = tab.attribute(css(".verdict .crowns"), "aria-label") else panic("crowns have a label")
+  [crowns] + tab.texts(css(".verdict .unaided, .result"))
+}
+
+test "a win in par with no hints marks that room alone, and a reload keeps the mark" {
+  tab = open_tab("/")
+  dress_the_duke(tab)
+  expect verdict(tab)
+    == ["3 of 3 crowns", "Unaided", "You took 4 moves and no hints, and par is 4."]
+  tab.reload()
+  expect scores(tab) == marked
+  tab.click("Room 1 of 12")
+  expect tab.texts(css(".room .unaided")) == ["Unaided"]
+}
+
+test "hints that were heard before an undo keep a win from being marked" {
+  tab = open_tab("/")
+  for _ in 0..2 { _ = ask(tab) }
+  expect countdown(tab)[1] == "0 made, par 4, 1 hint"
+  give(tab, "Nightcap", "D")
+  _ = ask(tab)
+  expect countdown(tab)[1] == "1 made, par 4, 2 hints"
+  tab.click("Undo")
+  expect countdown(tab)[1] == "0 made, par 4, 2 hints"
+  dress_the_duke(tab)
+  expect verdict(tab) == ["3 of 3 crowns", "You took 4 moves and 2 hints, and par is 4."]
+  expect scores(tab) == unmarked
+}
+
+test "hints that were heard before a restart don't" {
+  tab = open_tab("/")
+  fidget(tab, 4)
+  expect ask(tab).ends_with("Undo 2 moves.”") and countdown(tab)[1] == "4 made, par 4, 1 hint"
+  tab.click("Restart")
+  expect countdown(tab)[1] == "0 made, par 4"
+  dress_the_duke(tab)
+  expect scores(tab) == marked
+}
+
+test "a slow win with no hints and a hinted win in par don't add up to a mark" {
+  tab = open_tab("/")
+  fidget(tab, 2)
+  dress_the_duke(tab)
+  expect verdict(tab) == ["1 of 3 crowns", "You took 6 moves and no hints, and par is 4."]
+  tab.click("Restart")
+  _ = ask(tab)
+  dress_the_duke(tab)
+  expect scores(tab) == unmarked
+}
+
+test "a later win with hints isn't marked itself, and leaves the room's mark" {
+  tab = open_tab("/")
+  dress_the_duke(tab)
+  tab.click("Restart")
+  follow_hints(tab, 4)
+  expect verdict(tab) == ["3 of 3 crowns", "You took 4 moves and 4 hints, and par is 4."]
+  expect scores(tab) == marked
+}
+
+test "a best that was saved before there were marks has none, until it's won again" {
+  tab = open_blank_tab()
+  saved = `{"fewest_moves":{"The Cloakroom":4},"last_room":"The Cloakroom","recent":[]}`
+  tab.store(:local, "progress", saved)
+  tab.visit("/")
+  expect scores(tab) == unmarked
+
+  // A hint saves nothing.
+  _ = ask(tab)
+  expect tab.stored(:local, "progress") == saved
+  tab.reload()
+  dress_the_duke(tab)
+  expect scores(tab) == marked
+}
+
+// Each party in one of the lists that's marked.
+fn marked_in(tab: BrowserTab, list: Str) -> List<Text> {
+  list_parties(tab)
+  found = tab.texts(css("{list} .party:has(.unaided) strong"))
+  tab.click("Close")
+  found
+}
+
+test "a party is marked in Recent once it's won without asking, and no room is" {
+  tab = open_tab("/")
+  attend(tab, Party { kind: :tea, number: 17 })
+  follow_hints(tab, 4)
+  expect marked_in(tab, ".recent").is_empty()
+  list_parties(tab)
+  expect tab.attribute(css(".recent .crowns"), "aria-label") == "3 of 3 crowns"
+  tab.reload()
+  let_in()
+  expect countdown(tab)[1] == "0 made, par 4"
+  win_unaided(tab, host(Party { kind: :tea, number: 17 }))
+  expect marked_in(tab, ".recent") == ["Tea Party 17"]
+  expect scores(tab) == ["0 of 36 crowns", "Par 4"]
+}
+
+test "one of today's parties is marked there too" {
+  tab = open_tab("/")
+  party = Party { kind: :tea, number: 270301 }
+  attend(tab, party)
+  win_unaided(tab, host(party))
+  expect marked_in(tab, ".today") == ["Tea Party 270301"]
+}
+
+test "tabs that play at once share their marks, and not their hints" {
+  (first, second, third) = (open_tab("/"), open_tab("/"), open_tab("/"))
+  enter(third, 2)
+  follow_hints(second, 3)
+  dress_the_duke(first)
+  follow_hints(second, 1)
+  expect scores(second) == marked
+  win_unaided(third, rooms[1])
+  for tab in [first, second, third] {
+    expect scores(tab)[2..] == ["1. The Cloakroom", "2. The Grand Staircase"]
+  }
+}
