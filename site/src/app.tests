@@ -28,3 +28,9 @@ test "the help explains parties" {
   expect tab.has_text(css("dialog"), "choose Parties in the list of rooms")
   expect tab.has_text(css("dialog"), "a number is the same party for everyone")
 }
+
+test "the help explains the mark" {
+  tab = open_tab("/")
+  tab.click("How to play")
+  expect tab.has_text(css("dialog"), "a win in par with no hints is marked Unaided for good.")
+}

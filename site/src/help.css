@@ -1,4 +1,4 @@
-.help { width: min(35rem, 100% - 1.5rem); max-width: none; background: var(--parchment) }
+.help { width: min(41rem, 100% - 1.5rem); max-width: none; background: var(--parchment) }
 .help > * { margin: 0; color: var(--ink) }
 .help > .primary { color: white }
 .help[open] { display: grid; gap: 0.6rem }
