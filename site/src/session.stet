@@ -113,9 +113,11 @@ tested claim if @hinted is some(move) { @game.allows(move) }
 tested claim if @pointed is some(seat) { 0 <= seat < @game.hall.seats.size }
 tested claim if @attention is :finger(seat, some(move)) { move_at(seat) == some(move) }
 tested claim @can_undo or @game.moves.is_empty()
+
 tested claim if @game.moves.is_empty() {
   @game.hall == @room.hall and @game.deadline == @room.deadline()
 }
+
 tested claim venue_named(@room.name) == some(@venue)
 
 // Picking a garment again puts it back.
@@ -200,6 +202,9 @@ pub fn ask_for_hint() {
 // be fetched, the page does the search itself.
 action ask_footman() {
   skip if running
+
+  // A hint never changes a best, a crown or a mark.
+  claim never uses Storage
 
   (start, now) = (copy @room.hall, copy @game)
   advice = await worker.run(() => advise(start, now)) else advise(start, now)
