@@ -2,7 +2,7 @@
 
 A puzzle about imitation, in twelve rooms and nearly three million numbered parties. You have come to a coronation in a nightcap, striped pajamas and slippers. It's too late to change, so get every guest dressed like you before the monarch arrives.
 
-Pick a garment from your bag and then a neighbor to trade with, or choose an empty chair to move to. Arrows show whom each guest watches, and are dotted if that's an empty chair. Bubbles show what they're about to copy. Point at a move, or tap it once, to see its effect before you make it. Undo and hints are free, and your best score in each room and party is kept in the browser.
+Pick a garment from your bag and then a neighbor to trade with, or choose an empty chair to move to. Arrows show whom each guest watches, and are dotted if that's an empty chair. Bubbles show what they're about to copy. Point at a move, or tap it once, to see its effect before you make it. Undo and hints are free, and a win in par with no hints is marked "Unaided". Your best score in each room and party is kept in the browser, with its mark.
 
 It's a page of HTML and SVG, written in Stet. Stet's pages are experimental, and this one has been tried only in Chromium. It needs Node 22.15 or later to run.
 
@@ -58,7 +58,7 @@ Where both are silent, this page decides:
 - A move counts as soon as it's made, even if you act again while its garments are flying. A win is recorded then too. The last round does happen, so "would have copied" waits until it has landed.
 - A tap away from the seats also ends a finger's preview, and so does pointing at a seat with the mouse or tabbing to another. A pen acts as a mouse does.
 - While garments are flying, a first tap marks its seat at once. The preview follows when they land, as a mouse's does.
-- Undoing a restart brings back the game, but not a hint or a garment that you'd picked.
+- Undoing a restart brings back the game, but not the footman's last words or a garment that you'd picked.
 - If the column beside the hall can't hold everything, the story and the tip give way while you point at a seat.
 - A move's tune stops when you mute it, undo, restart, change room or move again.
 - Once the page has loaded, it needs no connection. Without one, it may pause while it works out a hint.
@@ -131,7 +131,7 @@ Moves and rounds:
 
 Undo and taps:
 
-- Straight after a restart or a move, Undo gives back the very game that was there before, even a won or lost one. A restart begins the room's game anew, and with no move made it changes nothing. That further Undos go on in order, and that no score changes, is only tested.
+- Straight after a restart or a move, Undo gives back the very game that was there before, with its count of hints, even a won or lost one. A restart begins the room's game anew, and with no move made it changes nothing. That further Undos go on in order, and that no score changes, is only tested.
 - A tap makes a move exactly when the finger has already chosen that move on that seat, and doing so uses the choice up. Any other tap only chooses the move that it's offered, if any. Telling a finger from a mouse, drawing the preview and ending it at the right times are only tested.
 
 Bubbles and reports:
@@ -143,18 +143,21 @@ The solver and hints:
 - Any line that the solver gives is legal at every step and wins within its limit, and a game with that many moves left accepts it. The solver's list of moves leaves out no legal one. That it finds a line whenever there is one, and the shortest, is only tested.
 - A hinted move is allowed, and begins a win that takes as many moves as the hint says and ends in time.
 - A hint to undo leads back to the start of the room, or to a point from which there's time to win. That it was really too late, and that undoing less wouldn't do, is only tested.
+- Hearing a hint leaves the hall, the moves made, the moves left and the steps to undo as they were. The compiler also checks that the action that fetches one can't reach the storage, where bests and marks are.
+- A hint adds one to the game's count, unless one has been heard since the last move, Undo or Restart. Making or undoing a move leaves the count alone, and a new or restarted game has none. That a hint that's cut short isn't heard is only tested.
 
 Scores:
 
 - A win in par earns three crowns, one move more earns two, and a slower one earns one. A room with no best earns none.
 - A room's best is its saved score if that's from par to the deadline, and otherwise it has none.
 - Recording a win leaves that room's best at the lesser of the win and its earlier best, whatever was saved. No other room's score is added, removed or changed.
+- Recording a win leaves that room marked "Unaided" exactly when it already was, or that win was in par with no hints. No other room gains or loses a mark, and a marked room has three crowns. That the page records only wins, with their own counts of moves and hints, and that marks outlast a reload, is only tested.
 
 Parties:
 
 - Every party that's made can be won in its par, which is one of its kind's two, and nobody in it would change clothes until you interfere. That it can't be won faster, and its numbers of guests, watched seats and garments, are only tested.
 - Making a party always ends. It can fail only by running out of stack, or if a number finds no hall in 5,000 drafts and neither does the standby for its kind and par. That all six standbys have a hall is tested.
-- Scores are kept by name, and no party has the name of another party or of a room. So the rules for scores above hold for parties too, and recording a win at one changes no other score. Entering a party changes no score at all.
+- Scores are kept by name, and no party has the name of another party or of a room. So the rules for scores above hold for parties too, and recording a win at one changes no other score or mark. Entering a party changes no score or mark at all.
 - Entering a party puts it first in the list behind "Recent", followed by the four latest others in the order that they had.
 - The search behind "Surprise me" gives a party of the right kind that you haven't won, unless you've won all 999999. That it starts at random is only tested.
 
@@ -173,13 +176,14 @@ A win that's about to be recorded is checked to be from par to the deadline. Tha
 - **Getting into a party.** Page tests play the owner's cases: numbers, links, "Today" around midnight, "Recent", older saved progress, and choosing somewhere else while guests arrive. Two tabs also wait for guests and win at the same time.
 - **The solver finds the shortest win.** It's compared with the model on 200 random halls of six to ten guests, with mixed bags and up to seven moves.
 - **Hints are the best advice.** They're compared with the model in all twelve rooms, after every first move, and after slips that leave at most six moves. In between, the tests only check that following them wins.
+- **Counting hints, and the mark.** Page tests play the owner's cases, and three tabs that play at once. Layout tests show that the count, a marked verdict and fully marked lists fit a phone and a laptop, and that the title takes two lines at most on phones from 360 to 390 pixels wide.
 - **Tips.** tips.tests holds each tip against every way of winning its room in par, or for the Cloakroom plays it out. A tip may not describe a slower win.
 - **All that the page shows and does:** the drawings, arrows, tallies, total of crowns, undo, keys and saving. Page tests read these back, and play all twelve rooms through. In every room, they compare the bubbles and the report with what the guests are then drawn in.
 - **Explanations.** Every seat's is in view in every room, at 1280 by 600 and two taller sizes, and at 1280 by 600 in the one of the first fifty Balls that has the longest. Around each room's last move, what guests are said to copy is compared with the round.
 - **Phones.** A room is won by tapping each part of a seat, scrolling changes nothing, and long random runs of taps are compared with the rules above. Every control fits a screen that's 320 pixels wide, and every room fits four sizes of phone on its side. At 390 by 800 the controls are in view in every room. Of the parties, the tallest and the widest among the first fifty are tried, both upright and on their side. That's in Chromium's imitation of a touch screen, and not on a real phone.
 - **Playing offline.** site/test/offline.mjs loads the built site, stops its server and uses each control. It also wins a party, and has the browser refuse to copy its link.
-- **Acting in midair.** Moves, undos, restarts, hints, reloads and changes of room are tried during an ordinary, a winning and a losing round, and in long random runs. The page is compared with a plain stack of games after each step.
-- **Nothing goes stale.** Seven `tested claim`s in session.stet are checked after every event of a page test: the round on show, the hint, the seat that's pointed at and the move that a finger has chosen all belong to the game in play, which can be undone if it has a move and is the room's new game if it hasn't. The room in hand is the one that the page takes you to be in.
+- **Acting in midair.** Moves, undos, restarts, hints, reloads and changes of room are tried during an ordinary, a winning and a losing round, and in long random runs. The page is compared with a plain stack of games and their counts of hints after each step, and its bests and marks at the end.
+- **Nothing goes stale.** Seven `tested claim`s in session.stet are checked after every event of a page test: the round on show, the hint, the seat that's pointed at and the move that a finger has chosen all belong to the game in play, which can be undone if it has a move and has the room's own hall and deadline if it hasn't. The room in hand is the one that the page takes you to be in.
 
 The look and the animation were checked from screenshots. No test covers the style that stops two taps from zooming. The notes are counted by tests, but nobody has listened to them.
 
