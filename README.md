@@ -118,48 +118,51 @@ To find those, all 2,999,997 parties were made once in native code, and none nee
 
 ## What's proved
 
-These hold for every hall, and not just the twelve. They're about the functions in the rules' files, whenever those return. No proof says what a view draws, or that the page calls them with the right values.
+These hold for any seating plan, and not just the twelve rooms.
+
+The proofs cover the game's rules, and not the page around them. It's only tested that the page gives the rules the right values, shows their answers and saves them. No proof says how long an answer takes to appear, or that it appears at all.
 
 Moves and rounds:
 
 - A hall allows a change to any empty chair, and a trade of anything in your bag with a guest in one of the six seats around yours, unless they're wearing its twin. It allows nothing else, and no move leaves it as it was.
 - A trade swaps one garment in your bag for one that a neighbor wears, and changes nothing else. A change of seat changes only your seat, and never to a guest's. No move makes a garment or loses one.
 - In a round, a guest puts on whatever more than half of the people in their watched seats were wearing before the round began, and changes nothing else. Nobody moves, and your bag is untouched.
-- Nobody copies a garment that they haven't seen, and once you look ordinary no round can spoil it.
-- A game plays every such move until it's won or the deadline comes, and none after that. Each is followed by exactly one round, and a refused move changes nothing.
+- Nobody copies a garment that they haven't seen, and once every guest is dressed like you, no round can spoil it.
+- A game accepts every allowed move until it's won or the deadline comes, and none after that. Each is followed by exactly one round, and a refused move changes nothing.
 - A game is won exactly when every guest is dressed like you, and is lost only when the moves have run out. A room's game has three more moves than its par.
 
 Undo and taps:
 
 - Straight after a restart or a move, Undo gives back the very game that was there before, with its count of hints, even a won or lost one. A restart begins the room's game anew, and with no move made it changes nothing. That further Undos go on in order, and that no score changes, is only tested.
-- A tap makes a move exactly when the finger has already chosen that move on that seat, and doing so uses the choice up. Any other tap only chooses the move that it's offered, if any. Telling a finger from a mouse, drawing the preview and ending it at the right times are only tested.
+- A tap makes a move exactly when the finger has already chosen that move on that seat, and doing so uses the choice up. Any other tap only chooses the move that it's offered, if any. Telling a finger from a mouse, and ending a preview at the right times, are only tested.
 
 Bubbles and reports:
 
-- The list behind the bubbles and the report has each garment that a round changes, once, and nothing else. A guest's bubble is given just their part of it, and the report is given the right count for each garment. Drawing the bubbles and wording the report are only tested.
+- A guest's bubble is given each garment that the round changes for them, once, and nothing else. The report of a round is given the right number of guests who copy each garment.
 
 The solver and hints:
 
-- Any line that the solver gives is legal at every step and wins within its limit, and a game with that many moves left accepts it. The solver's list of moves leaves out no legal one. That it finds a line whenever there is one, and the shortest, is only tested.
+- Any solution that the solver finds is legal at every step, and wins a game within the moves that it was allowed. The solver chooses from all the legal moves. That it finds a solution whenever there is one, and the shortest, is only tested.
+- It's only tested that no room or party can be won faster than par, and that the twelve rooms can be won in theirs.
 - A hinted move is allowed, and begins a win that takes as many moves as the hint says and ends in time.
 - A hint to undo leads back to the start of the room, or to a point from which there's time to win. That it was really too late, and that undoing less wouldn't do, is only tested.
-- Hearing a hint leaves the hall, the moves made, the moves left and the steps to undo as they were. The compiler also checks that the action that fetches one can't reach the storage, where bests and marks are.
-- A hint adds one to the game's count, unless one has been heard since the last move, Undo or Restart. Making or undoing a move leaves the count alone, and a new or restarted game has none. That a hint that's cut short isn't heard is only tested.
+- Hearing a hint leaves the hall, the moves made, the moves left and the steps to undo as they were. The compiler also checks that fetching one can't reach the saved bests and marks.
+- A hint adds one to the game's count, unless one has been heard since the last move, Undo or Restart. Making or undoing a move leaves the count alone, and a new or restarted game has none. That a hint doesn't count if it's cut short is only tested.
 
 Scores:
 
 - A win in par earns three crowns, one move more earns two, and a slower one earns one. A room with no best earns none.
 - A room's best is its saved score if that's from par to the deadline, and otherwise it has none.
 - Recording a win leaves that room's best at the lesser of the win and its earlier best, whatever was saved. No other room's score is added, removed or changed.
-- Recording a win leaves that room marked "Unaided" exactly when it already was, or that win was in par with no hints. No other room gains or loses a mark, and a marked room has three crowns. That the page records only wins, with their own counts of moves and hints, and that marks outlast a reload, is only tested.
+- Recording a win leaves that room marked "Unaided" exactly when it already was, or that win was in par with no hints. No other room gains or loses a mark, and a marked room has three crowns. That the page records only wins, each with its own counts of moves and hints, is only tested.
 
 Parties:
 
-- Every party that's made can be won in its par, which is one of its kind's two, and nobody in it would change clothes until you interfere. That it can't be won faster, and its numbers of guests, watched seats and garments, are only tested.
-- Making a party always ends. It can fail only by running out of stack, or if a number finds no hall in 5,000 drafts and neither does the standby for its kind and par. That all six standbys have a hall is tested.
-- Scores are kept by name, and no party has the name of another party or of a room. So the rules for scores above hold for parties too, and recording a win at one changes no other score or mark. Entering a party changes no score or mark at all.
-- Entering a party puts it first in the list behind "Recent", followed by the four latest others in the order that they had.
-- The search behind "Surprise me" gives a party of the right kind that you haven't won, unless you've won all 999999. That it starts at random is only tested.
+- Every party that's made can be won in its par, which is one of its kind's two, and nobody in it would change clothes until you interfere. Its numbers of guests, watched seats and garments are only tested.
+- The search for a party's hall always ends, once it has begun. It tries up to 5,000 halls, and then falls back on a standby, of which there's one for each kind and par. It can fail only if that standby can't be made, or by running out of stack. That all six can be made is only tested.
+- Scores are kept by name, and no party has the name of another party or of a room. So the rules for scores above hold for parties too, and recording a win at one changes no other score or mark. Entering a party changes no score or mark at all. That no two rooms share a name is only tested.
+- Entering a party puts it first in "Recent", followed by the four latest others in the order that they had.
+- "Surprise me" chooses a party of the right kind that you haven't won, unless you've won all 999999. That it chooses at random is only tested.
 
 A party depends on nothing but its kind and number. The compiler checks that, since the function that makes one can't reach the clock, the storage or the browser's random numbers.
 
