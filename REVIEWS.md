@@ -39,3 +39,40 @@ Two smaller things, which it doesn't name. At 390 by 800, the second line of a h
 - **The compiler's two checks.** In a scratch copy, it refused a hint that saves, and a party that uses the browser's random numbers.
 
 I didn't try a real phone, another browser, a screen reader or the sound.
+
+## 2027-01-09, of d21cf9d
+
+A second look at the same code, in places that the review above didn't try. I played the released site in Chromium, with clicks and taps sent to points on the screen, and found one bug. The two above are still open.
+
+### Bug
+
+**3. Under "By number", most of each control ignores the mouse, and half of it ignores a finger.**
+
+- Input: at 1280 by 800, with nothing saved, click "Room 1 of 12" and then "Parties". Click the middle of "Surprise me". Or click the middle of the "Number" field, type 17, and click the middle of "Enter".
+- Right answer: a random Tea Party, or Tea Party 17. README.md says "You can choose a kind and type a number", and that "Surprise me" enters a random party.
+- What it did: nothing, however often I clicked, and it gave no message. The field didn't take the focus, so it stayed empty. The list stayed open over the Cloakroom. "Surprise me" is as dead under `stet run`.
+- With a mouse, only the top 12 of the 32 pixels of "Kind", "Number", "Enter" and "Surprise me" can be clicked, so a click on a button's own words misses. It's the same at 800 by 600, 1280 by 600 and 1920 by 950.
+- By touch at 390 by 800, the lowest 20 of the 44 pixels of "Enter" and "Surprise me" are dead, and nine taps there out of nine did nothing. At 820 by 1100, that strip crosses all four controls.
+- The keyboard works. So does the whole of each control while "Parties are numbered from 1 to 999999." is showing, until you type again.
+- The list also scrolls sideways by 24 pixels on "Parties", at all eight sizes that I tried, and on a laptop it has a scroll bar for that. It doesn't on "Rooms".
+
+### For the owner to decide
+
+README.md promises none of these, so I haven't counted them as bugs.
+
+- **In a dark high-contrast theme** (forced colors), the guests' and chairs' names are dark purple on black, and can hardly be read. Hints and tips go by those names. The hinted garment also loses its highlight.
+- **Zoomed far in, the hall is tiny.** At 427 by 200, which is 1280 by 600 at 300%, a seat in the Throne Room is 16 pixels wide, since the hall shrinks to fit and doesn't scroll.
+- **Undo in a verdict drops the keyboard's focus.** After a loss, Enter on Undo takes back one move, and a second Enter does nothing. U still works.
+
+### Tried, and found right
+
+- **The slowest hints.** In native code, I asked for hints after over 150,000 random openings, in the twelve rooms and 20,000 Balls, including every "Today" Ball of 2027. None panicked, and the slowest took 0.4 s.
+- **Dates.** Thirteen time zone settings, some unknown or malformed, and seven locales with other calendars, digits or directions. The list opened in each, with the browser's own date.
+- **Saving.** Storage that's full and then freed, storage cleared in mid-game, a save with 20,000 parties, and a tab that was frozen or held for Back while another won. No win was lost but by the clearing.
+- **A bad server.** With the worker's script missing, cut short, failing once or replaced by a login page, hints and parties came at once.
+- **Long play.** 1,500 restarts in one room, and 40 hints each followed at once by a move.
+- **Keys.** A win by keyboard, Enter held through a win, Caps Lock, the number pad, and keys after a button has become disabled.
+- **Layout.** Won and lost verdicts at 390 by 800 in all twelve rooms and three parties, and the controls there after "Copy link" succeeds or is refused. The Throne Room at 27 window sizes and three sizes of text, where nothing was out of reach but in the two smallest windows with the largest text. Dark mode. A double click on "Act natural" doesn't reach the Hint button under it.
+- **Sound.** A win's notes start in a running audio context, muting stops them, and tabs share the setting. I couldn't listen.
+
+I didn't try a real phone, another browser or a screen reader.
