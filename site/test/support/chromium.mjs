@@ -1,0 +1,136 @@
+// Serves the built site and plays it in Chromium, for what a page test can't show.
+import assert from "node:assert/strict";
+import { spawn } from "node:child_process";
+import { once } from "node:events";
+import { mkdtempSync, readFileSync, rmSync } from "node:fs";
+import { createServer } from "node:http";
+import { tmpdir } from "node:os";
+import { extname, join } from "node:path";
+import { setTimeout as sleep } from "node:timers/promises";
+
+const types = { ".html": "text/html", ".js": "text/javascript", ".css": "text/css" };
+
+function answer(request, response) {
+  const [path] = request.url.split("?");
+  const file = join(process.env.SITE, path === "/" ? "index.html" : path);
+  response.setHeader("content-type", types[extname(file)] ?? "image/svg+xml");
+  try {
+    response.end(readFileSync(file));
+  } catch {
+    response.writeHead(404).end();
+  }
+}
+
+async function serve() {
+  const server = createServer(answer);
+  await once(server.listen(0, "127.0.0.1"), "listening");
+  return {
+    origin: `http://127.0.0.1:${server.address().port}`,
+    stop() {
+      server.close();
+      server.closeAllConnections();
+    },
+  };
+}
+
+// The DevTools protocol, whose messages are JSON and end with a zero byte.
+function connect(chromium) {
+  const replies = [];
+  let unread = "";
+  chromium.stdio[4].setEncoding("utf8").on("data", (text) => {
+    const messages = (unread + text).split("\0");
+    unread = messages.pop();
+    for (const message of messages.map((it) => JSON.parse(it))) replies[message.id]?.(message.result);
+  });
+
+  return (method, params, sessionId) =>
+    new Promise((resolve) => {
+      const id = replies.push(resolve) - 1;
+      chromium.stdio[3].write(JSON.stringify({ id, method, params, sessionId }) + "\0");
+    });
+}
+
+class Tab {
+  constructor(send, origin) {
+    this.send = send;
+    this.origin = origin;
+  }
+
+  // Calls a function in the page. It gives undefined if the page goes away meanwhile.
+  async run(action, ...values) {
+    const expression = `(${action})(...${JSON.stringify(values)})`;
+    const reply = await this.send("Runtime.evaluate", { expression, awaitPromise: true, returnByValue: true });
+    assert.equal(reply?.exceptionDetails?.exception.description, undefined);
+    return reply?.result.value;
+  }
+
+  async visit(address) {
+    await this.send("Page.navigate", { url: this.origin + address });
+    await this.expectText(".countdown", /made/);
+  }
+
+  async texts(selector) {
+    const find = (selector) => [...document.querySelectorAll(selector)].map((it) => it.textContent);
+    return (await this.run(find, selector)) ?? [];
+  }
+
+  async expectText(selector, pattern) {
+    const text = async () => (await this.texts(selector))[0] ?? "";
+    for (let tries = 0; tries < 400 && !pattern.test(await text()); tries++) await sleep(50);
+    assert.match(await text(), pattern);
+  }
+
+  // This goes straight to the element, even if it's covered or out of view.
+  async click(selector) {
+    const click = (selector) =>
+      document.querySelector(selector)?.dispatchEvent(new MouseEvent("click", { bubbles: true }));
+    assert.notEqual(await this.run(click, selector), undefined, `no ${selector}`);
+  }
+
+  async fill(selector, value) {
+    const fill = (selector, value) => {
+      const field = document.querySelector(selector);
+      field.value = value;
+      for (const name of ["input", "change"]) field.dispatchEvent(new Event(name, { bubbles: true }));
+    };
+    await this.run(fill, selector, value);
+  }
+
+  async askFor(kind, number) {
+    await this.click("header button");
+    await this.click("[role=tab]:last-child");
+    await this.fill("dialog select", kind);
+    await this.fill("dialog input", number);
+    await this.click("dialog .primary");
+  }
+}
+
+export const [undo, restart, hint] = [1, 2, 3].map((place) => `.controls button:nth-child(${place})`);
+
+// Calls `play` with the server, and with a function that opens a blank tab with nothing saved.
+export async function withSite(play) {
+  const server = await serve();
+  const profile = mkdtempSync(join(tmpdir(), "pajamas-"));
+  const chromium = spawn(
+    process.env.CHROME_PATH ?? "chromium",
+    ["--headless", "--no-sandbox", "--remote-debugging-pipe", `--user-data-dir=${profile}`],
+    { stdio: ["ignore", "ignore", "ignore", "pipe", "pipe"], timeout: 300_000 },
+  );
+  const send = connect(chromium);
+
+  async function openTab() {
+    const { browserContextId } = await send("Target.createBrowserContext");
+    const { targetId } = await send("Target.createTarget", { url: "about:blank", browserContextId });
+    const { sessionId } = await send("Target.attachToTarget", { targetId, flatten: true });
+    return new Tab((method, params) => send(method, params, sessionId), server.origin);
+  }
+
+  try {
+    await play(server, openTab);
+  } finally {
+    server.stop();
+    send("Browser.close");
+    await once(chromium, "exit");
+    rmSync(profile, { recursive: true, force: true, maxRetries: 10 });
+  }
+}
