@@ -1,9 +1,9 @@
 import clock { FakeClock }
-import test_tabs { css, open_blank_tab, open_tab, wait }
+import test_tabs { BrowserTab, css, open_blank_tab, open_tab, wait }
 import ./host { host }
 import ./playing {
-  Silence, ask_for, attend, choose, enter, follow_hints, let_in, list_parties, open_party, recent,
-  run_out_of_time, whereabouts,
+  Silence, ask_for, attend, choose, enter, follow_hints, let_in, list_parties, open_party,
+  open_phone, recent, run_out_of_time, whereabouts,
 }
 import ./speaker { Speaker }
 
@@ -185,4 +185,57 @@ test "the Throne Room's win has the monarch's closing words, and offers the part
   expect tab.has_text(css(".quote"), "Long may we snooze.")
   tab.click("Parties")
   expect tab.count(css(".today .party")) == 3
+}
+
+// Unlike `click`, this doesn't look for a part of the control that's uncovered.
+fn click_middle(tab: BrowserTab, control: Str) {
+  box = tab.bounding_box(control)
+  tab.point_at(control, box.width / 2.0, box.height / 2.0)
+  tab.pointer_down()
+  tab.pointer_up()
+}
+
+fn tap_near_bottom(tab: BrowserTab, control: Str) {
+  box = tab.bounding_box(control)
+  tab.finger_down(control, box.width / 2.0, box.height - 3.0)
+  tab.finger_up()
+}
+
+test "a click in the middle of Number, Enter or Surprise me works" {
+  tab = open_tab("/")
+  list_parties(tab)
+  click_middle(tab, "Number")
+  for key in ["1", "7"] { tab.press(key) }
+  click_middle(tab, "Enter")
+  let_in()
+  expect whereabouts(tab) == "Tea Party 17: 0 made, par 4"
+  list_parties(tab)
+  click_middle(tab, "Surprise me")
+  let_in()
+  expect whereabouts(tab).starts_with("Tea Party ") and recent(tab)[1..] == ["Tea Party 17"]
+}
+
+test "a tap near the bottom of Number or Enter works, and a refusal moves no button" {
+  set_time_limit(120s)
+  (width, height) = each((390, 800), (820, 1100), (320, 800))
+  tab = open_phone()
+  tab.resize(width, height)
+  for number in [1, 2] { attend(tab, tea(number)) }
+  enter(tab, 1)
+  list_parties(tab)
+  wait(1s)
+  expect not tab.overflows_horizontally(css("dialog, .wing"))
+  buttons = tab.bounding_boxes(css("dialog button"))
+
+  tap_near_bottom(tab, "Number")
+  tab.press("0")
+  tap_near_bottom(tab, "Enter")
+  wait(1s)
+  expect tab.is_visible("Parties are numbered from 1 to 999999.")
+  expect tab.bounding_boxes(css("dialog button")) == buttons
+
+  tab.type("Number", "17")
+  tap_near_bottom(tab, "Enter")
+  let_in()
+  expect whereabouts(tab) == "Tea Party 17: 0 made, par 4"
 }
