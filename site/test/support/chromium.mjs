@@ -64,6 +64,18 @@ class Tab {
     return reply?.result.value;
   }
 
+  async resize(width, height, isTouch = false) {
+    await this.send("Emulation.setDeviceMetricsOverride", { width, height, deviceScaleFactor: 1, mobile: isTouch });
+    await this.send("Emulation.setTouchEmulationEnabled", { enabled: isTouch });
+  }
+
+  // Ends the animations in progress, so that nothing is measured halfway through one.
+  async settle() {
+    await this.run(() => {
+      for (const it of document.getAnimations()) it.effect.getComputedTiming().endTime < Infinity ? it.finish() : it.pause();
+    });
+  }
+
   async visit(address) {
     await this.send("Page.navigate", { url: this.origin + address });
     await this.expectText(".countdown", /made/);
@@ -96,9 +108,19 @@ class Tab {
     await this.run(fill, selector, value);
   }
 
-  async askFor(kind, number) {
+  async enter(room) {
+    await this.click("header button");
+    await this.click("[role=tab]:first-child");
+    await this.click(`.room:nth-of-type(${room})`);
+  }
+
+  async listParties() {
     await this.click("header button");
     await this.click("[role=tab]:last-child");
+  }
+
+  async askFor(kind, number) {
+    await this.listParties();
     await this.fill("dialog select", kind);
     await this.fill("dialog input", number);
     await this.click("dialog .primary");
