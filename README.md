@@ -8,7 +8,7 @@ It's a page of HTML and SVG, written in Stet. Stet's pages are experimental, and
 
     stet run --watch    # serves it at http://127.0.0.1:8080
     stet test           # runs the tests, a few of them in Chromium
-    stet test --scripts # also plays the built site with its server stopped
+    stet test --scripts # also plays the built site in Chromium, by the scripts in site/test
     stet prove          # proves the claims
     stet release        # writes the site to site/dist
 
@@ -30,6 +30,7 @@ From the owner, and these must always hold:
 - Playing a party never changes the score of another party or of any room.
 - A room or party is marked "Unaided" only by a win there, in par, in a game that had no hints.
 - Asking for a hint never changes the hall, the moves left, a best or any crowns.
+- Every enabled control answers a click or a tap anywhere on its face.
 
 Also from the owner:
 
@@ -60,6 +61,7 @@ Where both are silent, this page decides:
 - While garments are flying, a first tap marks its seat at once. The preview follows when they land, as a mouse's does.
 - Undoing a restart brings back the game, but not the footman's last words or a garment that you'd picked.
 - If the column beside the hall can't hold everything, the story and the tip give way while you point at a seat.
+- A toast may hide part of a control, until it's dismissed or ten seconds have passed.
 - A move's tune stops when you mute it, undo, restart, change room or move again.
 - Once the page has loaded, it needs no connection. Without one, it may pause while it works out a hint.
 
@@ -92,8 +94,8 @@ A party is a room that the page makes up from a kind and a number from 1 to 9999
 
 - Nobody would change clothes until you interfere. Each guest watches two to four neighboring seats, at least two of them guests'. There's a chair to move to, and the bag has at most five garments. Parties differ in seating and in who watches whom.
 - All the rules above apply. A party has a line of story, and in place of a tip it shows your best there, if any, and "Copy link".
-- The list of rooms has "Parties", in reach without scrolling. There, "Today" has one of each kind, numbered by your local date as YYMMDD as of opening the list. "Recent" has the last five different parties entered, newest first. Both show the crowns earned.
-- You can choose a kind and type a number, whose surrounding spaces and leading zeros are ignored. Anything else gets "Parties are numbered from 1 to 999999." Neither that, nor midnight, nor choosing the party that you're in disturbs the game.
+- The list of rooms has "Parties", in reach without scrolling, and never scrolls sideways. There, "Today" has one of each kind, numbered by your local date as YYMMDD as of opening the list. "Recent" has the last five different parties entered, newest first. Both show the crowns earned.
+- You can choose a kind and type a number, whose surrounding spaces and leading zeros are ignored. Anything else gets "Parties are numbered from 1 to 999999." That moves no button. Neither it, nor midnight, nor choosing the party that you're in disturbs the game.
 - "Surprise me" enters a random party of the chosen kind that you haven't won, and so does "Another party" after a party's win. Only the Throne Room gets the monarch's closing words, and its win also offers the parties.
 - A party should be ready within three seconds on a laptop. Meanwhile the page says that the guests are arriving, and if you choose somewhere else, that later choice wins. Parties work offline, where the page may pause.
 - In a party the address ends like `?party=tea-17`, `?party=reception-17` or `?party=ball-17`, and in a room it names no party. "Copy link" copies the whole address and says so, or shows it if the browser refuses.
@@ -184,6 +186,7 @@ A win that's about to be recorded is checked to be from par to the deadline. Tha
 - **All that the page shows and does:** the drawings, arrows, tallies, total of crowns, undo, keys and saving. Page tests read these back, and play all twelve rooms through. In every room, they compare the bubbles and the report with what the guests are then drawn in.
 - **Explanations.** Every seat's is in view in every room, at 1280 by 600 and two taller sizes, and at 1280 by 600 in the one of the first fifty Balls that has the longest. Around each room's last move, what guests are said to copy is compared with the round.
 - **Phones.** A room is won by tapping each part of a seat, scrolling changes nothing, and long random runs of taps are compared with the rules above. Every control fits a screen that's 320 pixels wide, and every room fits four sizes of phone on its side. At 390 by 800 the controls are in view in every room. Of the parties, the tallest and the widest among the first fifty are tried, both upright and on their side. That's in Chromium's imitation of a touch screen, and not on a real phone.
+- **Controls.** site/test/controls.mjs visits eleven screens at seven sizes, and finds nothing over any enabled control but a toast, and nothing that scrolls sideways. At 1280 by 800 it also presses each control at its four edges with a mouse.
 - **Playing offline.** site/test/offline.mjs loads the built site, stops its server and uses each control. It also wins a party, and has the browser refuse to copy its link.
 - **Acting in midair.** Moves, undos, restarts, hints, reloads and changes of room are tried during an ordinary, a winning and a losing round, and in long random runs. The page is compared with a plain stack of games and their counts of hints after each step, and its bests and marks at the end.
 - **Nothing goes stale.** Seven `tested claim`s in session.stet are checked after every event of a page test: the round on show, the hint, the seat that's pointed at and the move that a finger has chosen all belong to the game in play, which can be undone if it has a move and has the room's own hall and deadline if it hasn't. The room in hand is the one that the page takes you to be in.

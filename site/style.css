@@ -23,6 +23,13 @@ h1, h2, h3 { font-family: var(--font-heading); letter-spacing: 0 }
 /* This keeps a toast off the room's name, and off the controls at the foot of a phone. */
 .toasts { --toasts-inset: 7.75rem 0.5rem auto auto }
 
+/* Only the toast itself takes clicks, and not the space around it. */
+.toasts { pointer-events: none }
+.toast { pointer-events: auto }
+
+/* The look shrinks a pressed button, which would lose a click at its edge. */
+button:active { scale: none }
+
 @media (prefers-reduced-motion: reduce) {
   *, ::before, ::after { animation: none !important; transition: none !important }
 }

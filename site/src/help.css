@@ -1,7 +1,7 @@
 .help { width: min(41rem, 100% - 1.5rem); max-width: none; background: var(--parchment) }
 .help > * { margin: 0; color: var(--ink) }
 .help > .primary { color: white }
-.help[open] { display: grid; gap: 0.6rem }
+.help[open] { display: grid; grid-template-columns: minmax(0, 1fr); gap: 0.6rem }
 h2 { font-size: 1.6rem; outline: none }
 h3 { font-size: 1.1rem }
 

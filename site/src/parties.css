@@ -1,5 +1,5 @@
 .parties { display: grid; gap: 0.6rem }
-section { display: grid; gap: 0.4rem }
+section { container-type: inline-size; display: grid; gap: 0.2rem }
 h3 { margin: 0; font-size: 1.1rem }
 p { margin: 0 }
 
@@ -25,8 +25,16 @@ strong { font: 700 0.95rem / 1.15 var(--font-heading) }
 form { display: grid; grid-template-columns: repeat(4, minmax(0, 1fr)); gap: 0.4rem; max-width: none }
 form > * { align-self: end; width: 100%; margin: 0 }
 
-/* The refusal's line is kept for it, so that no button moves when it comes or goes. */
-form p { grid-column: 1 / -1; min-height: 1lh; font-size: 0.875rem }
+/* The refusal's one line is kept for it, so that no button moves when it comes or goes. That line
+   is also the gap above "Recent". The look would lift an empty alert out, and over the controls. */
+form p {
+  position: static;
+  grid-column: 1 / -1;
+  min-height: 1lh;
+  margin-block: -0.25rem -0.6rem;
+  font-size: min(0.875rem, 5.2cqw);
+  line-height: 1rem;
+}
 
 @media (max-width: 44rem) {
   form { grid-template-columns: repeat(2, minmax(0, 1fr)) }

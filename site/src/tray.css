@@ -39,6 +39,7 @@
 
 .pocket {
   --icon-size: min(3.3rem, 13vw);
+  position: relative;
   display: grid;
   justify-items: center;
   align-content: start;
@@ -58,6 +59,9 @@
 
 .pocket.hinted { background: #ffe9a0; box-shadow: 0 0 0 3px #f0b400 }
 .pocket:hover { translate: 0 -2px; background: white }
+
+/* A garment that rises still takes clicks where it was. */
+.pocket:hover::after { content: ""; position: absolute; inset: 0 0 -5px }
 
 .pocket[aria-pressed="true"] {
   translate: 0 -5px;
