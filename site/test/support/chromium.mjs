@@ -22,10 +22,20 @@ function answer(request, response) {
 }
 
 async function serve() {
-  const server = createServer(answer);
+  let respond = answer;
+  const held = [];
+  const server = createServer((request, response) => respond(request, response));
   await once(server.listen(0, "127.0.0.1"), "listening");
   return {
     origin: `http://127.0.0.1:${server.address().port}`,
+    held,
+    stall() {
+      respond = (request, response) => held.push(() => answer(request, response));
+    },
+    recover() {
+      respond = answer;
+      for (const finish of held.splice(0)) finish();
+    },
     stop() {
       server.close();
       server.closeAllConnections();
