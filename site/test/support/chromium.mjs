@@ -29,6 +29,9 @@ async function serve() {
   return {
     origin: `http://127.0.0.1:${server.address().port}`,
     held,
+    misbehave(fault) {
+      respond = (_request, response) => fault(response);
+    },
     stall() {
       respond = (request, response) => held.push(() => answer(request, response));
     },
