@@ -31,6 +31,7 @@ From the owner, and these must always hold:
 - A room or party is marked "Unaided" only by a win there, in par, in a game that had no hints.
 - Asking for a hint never changes the hall, the moves left, a best or any crowns.
 - Every enabled control answers a click or a tap anywhere on its face.
+- Once the page has loaded, hints and parties come whatever the connection does.
 
 Also from the owner:
 
@@ -41,6 +42,7 @@ Also from the owner:
 - The count of moves, the deadline, the score and a hint count only the game in play. A change of room or a reload starts afresh, with nothing to undo.
 - Hints are free, and a win that's undone keeps its score.
 - If saved progress is damaged, say by a score of 4.5, every room starts with no score and nothing is said. The old text is kept under "progress.unread".
+- On a stalled connection, a hint or a party comes at most two seconds later than it would offline, and the page may pause. If the server answers afterward, that changes nothing.
 - It's enough that a hint's "shortest" and "too late" are tested, and not proved.
 - In a window of 1280 by 600 or more, a seat's explanation is wholly in view while you point at it. Once the monarch has arrived, it says what a guest "would have copied".
 - On a phone on its side, the whole hall, the bag and the controls are in view together. The story and the tip may need scrolling.
@@ -63,7 +65,7 @@ Where both are silent, this page decides:
 - If the column beside the hall can't hold everything, the story and the tip give way while you point at a seat.
 - A toast may hide part of a control, until it's dismissed or ten seconds have passed.
 - A move's tune stops when you mute it, undo, restart, change room or move again.
-- Once the page has loaded, it needs no connection. Without one, it may pause while it works out a hint.
+- Once the page has loaded, it needs no connection. If it can't start a worker within a second, it works out a hint or a party by itself, and pauses meanwhile.
 
 ### Hints, and winning unaided
 
@@ -188,6 +190,7 @@ A win that's about to be recorded is checked to be from par to the deadline. Tha
 - **Phones.** A room is won by tapping each part of a seat, scrolling changes nothing, and long random runs of taps are compared with the rules above. Every control fits a screen that's 320 pixels wide, and every room fits four sizes of phone on its side. At 390 by 800 the controls are in view in every room. Of the parties, the tallest and the widest among the first fifty are tried, both upright and on their side. That's in Chromium's imitation of a touch screen, and not on a real phone.
 - **Controls.** site/test/controls.mjs visits eleven screens at seven sizes, and finds nothing over any enabled control but a toast, and nothing that scrolls sideways. At 1280 by 800 it also presses each control at its four edges with a mouse.
 - **Playing offline.** site/test/offline.mjs loads the built site, stops its server and uses each control. It also wins a party, and has the browser refuse to copy its link.
+- **A bad connection.** stalled.mjs plays the owner's cases. connection.mjs times hints and parties against the same ones offline, while the server is silent, stops halfway, trickles or refuses late. The compiler checks that nothing waits for a worker except through `background.compute`, which has the time limit.
 - **Acting in midair.** Moves, undos, restarts, hints, reloads and changes of room are tried during an ordinary, a winning and a losing round, and in long random runs. The page is compared with a plain stack of games and their counts of hints after each step, and its bests and marks at the end.
 - **Nothing goes stale.** Seven `tested claim`s in session.stet are checked after every event of a page test: the round on show, the hint, the seat that's pointed at and the move that a finger has chosen all belong to the game in play, which can be undone if it has a move and has the room's own hall and deadline if it hasn't. The room in hand is the one that the page takes you to be in.
 
@@ -204,7 +207,7 @@ The page is all in site/src, where a view's styles are in the .css file beside i
 | party, draft, host, stories, venue | What a party is known by, and how it's made into a room |
 | solver, advice | The search behind par and hints |
 | turn, wording, geometry, progress | What the page says, where it draws it, and what it saves |
-| session, link, commands, sound, speaker | The page's state, address, keys and music |
+| session, link, background, commands, sound, speaker | The page's state, address, workers, keys and music |
 | app, floor, seat, bubble, flights, procession, tray, verdict, tallies, inspector, directory, parties, score, help | The views |
 | wardrobe, figure, monarch | The drawings |
 

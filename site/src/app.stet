@@ -1,6 +1,8 @@
 import icons { Icon }
+import worker
 import widgets/shortcuts
 import widgets/toasts
+import ./background
 import ./commands
 import ./directory { Directory, Wing }
 import ./floor { Floor }
@@ -17,6 +19,9 @@ import ./tallies { Tallies }
 import ./tray { Tray }
 
 with Speaker = WebAudio {}
+
+// Any other wait for a worker would last as long as a stalled connection does.
+claim never uses worker.Workers except [background.compute]
 
 type Overlay = directory(Wing) | help
 

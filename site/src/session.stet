@@ -1,9 +1,9 @@
 // The game that's being played, and what the player is in the middle of doing.
 import router
 import storage
-import worker
 import ./advice { Advice, advise }
 import ./attempts { Attempts }
+import ./background
 import ./game { Game }
 import ./garments { Garment }
 import ./hall { Hall, Move }
@@ -198,8 +198,6 @@ pub fn ask_for_hint() {
   ask_footman()
 }
 
-// The search can take a while in a large room, so it runs in a worker. If the worker's script can't
-// be fetched, the page does the search itself.
 action ask_footman() {
   skip if running
 
@@ -207,7 +205,7 @@ action ask_footman() {
   claim never uses Storage
 
   (start, now) = (copy @room.hall, copy @game)
-  advice = await worker.run(() => advise(start, now)) else advise(start, now)
+  advice = await background.compute(() => advise(start, now))
   @attempts.hear(advice)
 }
 
@@ -232,12 +230,11 @@ pub fn surprise(kind: Kind) {
   if @saved.value.unwon_party(kind, start) is some(party) { enter(:party(party)) }
 }
 
-// A party's hall is made in a worker if there is one, as a hint is.
 action await_guests(party: Party, is_entry: Bool) {
   restart if running
 
   @awaited = party
-  made = await worker.run(() => host(party)) else host(party)
+  made = await background.compute(() => host(party))
   @awaited = none
   begin(:party(party), made)
   if is_entry { record_entry() }
