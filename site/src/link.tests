@@ -2,8 +2,8 @@ import test_tabs { BrowserTab, css, open_tab, wait }
 import ./host { host }
 import ./party { Kind, Party }
 import ./playing {
-  Silence, attend, bag, clothes_in, enter, follow_hints, has_exactly, let_in, open_party, recent,
-  whereabouts,
+  Silence, ask_for, attend, bag, clothes_in, enter, follow_hints, has_exactly, let_in, open_party,
+  recent, whereabouts,
 }
 import ./speaker { Speaker }
 import ./wording { capitalized, garment_name, seat_label }
@@ -78,6 +78,18 @@ test "a room that's chosen while a reload waits for its guests is entered, even 
   wait(10s)
   expect whereabouts(tab) == "The Cloakroom: 0 made, par 4" and tab.address() == "/"
   expect open_tab("/").is_visible("Room 1 of 12")
+}
+
+test "a reload while guests arrive keeps their party, and doesn't reorder Recent" {
+  tab = open_party("tea-17")
+  attend(tab, Party { kind: :tea, number: 18 })
+  ask_for(tab, :tea, "17")
+  expect tab.is_visible("The guests are arriving…")
+  expect recent(tab) == ["Tea Party 18", "Tea Party 17"]
+  tab.reload()
+  let_in()
+  expect whereabouts(tab) == "Tea Party 17: 0 made, par 4"
+  expect recent(tab) == ["Tea Party 18", "Tea Party 17"]
 }
 
 // Each seat's label has its guest's clothes and whom they watch.

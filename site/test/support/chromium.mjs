@@ -89,9 +89,30 @@ class Tab {
     });
   }
 
-  async visit(address) {
-    await this.send("Page.navigate", { url: this.origin + address });
+  // Takes a step that leaves the page, and waits until the next one has its hall.
+  async #leave(method, params) {
+    await this.run(() => {
+      window.isLeaving = true;
+      addEventListener("pagehide", () => (window.isLeaving = false));
+    });
+    await this.send(method, params);
+    for (let tries = 0; tries < 400 && (await this.run(() => !!window.isLeaving)) !== false; tries++) await sleep(50);
     await this.expectText(".countdown", /made/);
+  }
+
+  async visit(address) {
+    await this.#leave("Page.navigate", { url: this.origin + address });
+  }
+
+  async reload() {
+    await this.#leave("Page.reload");
+  }
+
+  // Goes Back for -1 or Forward for 1, if the site has a page there.
+  async go(step) {
+    const { currentIndex, entries } = await this.send("Page.getNavigationHistory");
+    const entry = entries[currentIndex + step];
+    if (entry?.url.startsWith(this.origin)) await this.#leave("Page.navigateToHistoryEntry", { entryId: entry.id });
   }
 
   async texts(selector) {

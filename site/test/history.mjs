@@ -1,0 +1,40 @@
+#!/usr/bin/env node
+// A reload keeps the room or party that's showing, and never reorders "Recent", even after Back or
+// Forward has brought a page out of the browser's memory. A page test always loads that page afresh.
+import assert from "node:assert/strict";
+import { withSite } from "./support/chromium.mjs";
+
+async function look(tab) {
+  const [place] = await tab.texts("main h2");
+  await tab.listParties();
+  const recent = await tab.texts(".recent strong");
+  await tab.click("dialog header button");
+  return { place, query: await tab.run(() => location.search), recent };
+}
+
+async function expectReloadToChangeNothing(tab) {
+  const before = await look(tab);
+  await tab.reload();
+  assert.deepEqual(await look(tab), before);
+}
+
+await withSite(async (_server, openTab) => {
+  let tab = await openTab();
+  await tab.visit("/");
+  await tab.enter(5);
+  await tab.visit("/?party=tea-17");
+  await tab.go(-1);
+  assert.deepEqual(await look(tab), { place: "The Orangery", query: "", recent: ["Tea Party 17"] });
+  await expectReloadToChangeNothing(tab);
+  await tab.go(1);
+  await expectReloadToChangeNothing(tab);
+  await tab.expectText("main h2", /^Tea Party 17$/);
+
+  tab = await openTab();
+  await tab.visit("/?party=tea-17");
+  await tab.visit("/?party=tea-18");
+  await tab.go(-1);
+  const recent = ["Tea Party 18", "Tea Party 17"];
+  assert.deepEqual(await look(tab), { place: "Tea Party 17", query: "?party=tea-17", recent });
+  await expectReloadToChangeNothing(tab);
+});
