@@ -18,6 +18,39 @@ async function expectReloadToChangeNothing(tab) {
   assert.deepEqual(await look(tab), before);
 }
 
+const steps = {
+  room: (tab, number) => tab.enter(number),
+  party: async (tab, number) => {
+    await tab.askFor("tea", `${number}`);
+    await tab.expectText(".introduction h2", new RegExp(`^Tea Party ${number}$`));
+  },
+  link: (tab, number) => tab.visit(`/?party=tea-${number}`),
+  plain: (tab, number) => tab.visit(number % 2 ? "/" : "/?party=picnic"),
+  back: (tab) => tab.go(-1),
+  backTwice: (tab) => tab.go(-2),
+  forward: (tab) => tab.go(1),
+};
+
+// Takes steps at random, the same ones on every run, and reloads after every few.
+async function wander(tab, seed) {
+  const below = (limit) => (seed = (seed * 48271) % 2147483647) % limit;
+  const taken = [];
+  await tab.visit("/");
+  for (let reloads = 0; reloads < 12; reloads++) {
+    for (let left = 1 + below(4); left > 0; left--) {
+      const [name, step] = Object.entries(steps)[below(Object.keys(steps).length)];
+      const number = 1 + below(4);
+      taken.push(`${name} ${number}`);
+      await step(tab, number);
+    }
+
+    taken.push("reload");
+    await expectReloadToChangeNothing(tab).catch((cause) => {
+      throw new Error(`after ${taken.join(", ")}`, { cause });
+    });
+  }
+}
+
 await withSite(async (_server, openTab) => {
   let tab = await openTab();
   await tab.visit("/");
@@ -37,4 +70,6 @@ await withSite(async (_server, openTab) => {
   const recent = ["Tea Party 18", "Tea Party 17"];
   assert.deepEqual(await look(tab), { place: "Tea Party 17", query: "?party=tea-17", recent });
   await expectReloadToChangeNothing(tab);
+
+  for (const seed of [1, 2, 3, 4]) await wander(await openTab(), seed);
 });

@@ -108,7 +108,7 @@ class Tab {
     await this.#leave("Page.reload");
   }
 
-  // Goes Back for -1 or Forward for 1, if the site has a page there.
+  // Goes Forward by so many steps, or Back if that's negative, if the site has a page there.
   async go(step) {
     const { currentIndex, entries } = await this.send("Page.getNavigationHistory");
     const entry = entries[currentIndex + step];
