@@ -32,6 +32,7 @@ From the owner, and these must always hold:
 - Asking for a hint never changes the hall, the moves left, a best or any crowns.
 - Every enabled control answers a click or a tap anywhere on its face.
 - Once the page has loaded, hints and parties come whatever the connection does.
+- A reload keeps the room or party that's showing, however you came to it, and never reorders "Recent".
 
 Also from the owner:
 
@@ -107,9 +108,10 @@ A party is a room that the page makes up from a kind and a number from 1 to 9999
 Where the owner is silent, this page decides:
 
 - The game in hand is put out of sight and reach while guests arrive. If you choose it again before they have, it's as you left it.
-- A party counts as entered once its guests have arrived, whether you chose it or followed a link. A reload or a new tab doesn't enter it again, so neither reorders "Recent".
+- A party counts as entered once its guests have arrived, whether you chose it or followed a link. A reload or a new tab doesn't enter it again, so neither reorders "Recent". If you reload before the guests have arrived, the party opens but doesn't count as entered.
 - The "usual room" is the one that the plain address would open, which may be a party. A link's number is read as a typed one is.
 - Changing room or party adds no step to the browser's Back button.
+- If the browser has kept a page in memory, Back or Forward shows it as you left it, and enters nothing. If it loads the page afresh, an address that names a party is a link like any other. An address that names no party opens the room or party that this tab showed last.
 - In a party, the list opens at "Parties", with that party's kind chosen.
 - An even number has the lower of its kind's two pars, and an odd number the higher.
 - If a party has only one or two of your garments left to spread, its guests start in the others.
@@ -181,6 +183,7 @@ A win that's about to be recorded is checked to be from par to the deadline. Tha
 - **Pars.** Each room can be won in its par and no faster. The solver says so, and so does the model in model.tests, which tries every move and calls none of the game's code. Both take it that hats, outfits and shoes spread independently, so both are compared with a plain search of whole halls, on four guests and five moves.
 - **Parties.** Numbers 1 to 50 and 999999 of each kind, 370 others from all over the range and the six standbys are held against the owner's table and the rules of a proper room, and the model confirms their pars. The first fifty are checked for variety. A fingerprint of them fails if a change to the code would change parties that people have already played.
 - **Getting into a party.** Page tests play the owner's cases: numbers, links, "Today" around midnight, "Recent", older saved progress, and choosing somewhere else while guests arrive. Two tabs also wait for guests and win at the same time.
+- **Back and reloads.** site/test/history.mjs plays the owner's cases with the pages that Chromium keeps in memory. It also reloads during random runs of rooms, parties, links, Back and Forward, and expects the same place, address and "Recent" as before.
 - **The solver finds the shortest win.** It's compared with the model on 200 random halls of six to ten guests, with mixed bags and up to seven moves.
 - **Hints are the best advice.** They're compared with the model in all twelve rooms, after every first move, and after slips that leave at most six moves. In between, the tests only check that following them wins.
 - **Counting hints, and the mark.** Page tests play the owner's cases, and three tabs that play at once. Layout tests show that the count, a marked verdict and fully marked lists fit a phone and a laptop, and that the title takes two lines at most on phones from 360 to 390 pixels wide.

@@ -92,6 +92,23 @@ test "a reload while guests arrive keeps their party, and doesn't reorder Recent
   expect recent(tab) == ["Tea Party 18", "Tea Party 17"]
 }
 
+// A page test's browser keeps no page in memory.
+test "if Back loads the page afresh, it opens the party that's named, or else where the tab last was" {
+  tab = open_party("tea-17")
+  tab.visit("/")
+  enter(tab, 6)
+  tab.visit("/?party=tea-18")
+  let_in()
+  enter(open_tab("/"), 2)
+  tab.back()
+  let_in()
+  expect whereabouts(tab) == "Tea Party 18: 0 made, par 3" and tab.address() == "/?party=tea-18"
+  tab.back()
+  let_in()
+  expect whereabouts(tab) == "Tea Party 17: 0 made, par 4"
+  expect recent(tab) == ["Tea Party 17", "Tea Party 18"]
+}
+
 // Each seat's label has its guest's clothes and whom they watch.
 fn description(tab: BrowserTab) -> List<Text?> {
   seats = List.filled_by(tab.count(css(".seat")), i => css(".seat:nth-of-type({i + 1})"))

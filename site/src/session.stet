@@ -1,4 +1,5 @@
 // The game that's being played, and what the player is in the middle of doing.
+import browser
 import router
 import storage
 import ./advice { Advice, advise }
@@ -23,7 +24,7 @@ const sweep_time = 1s
 
 pub live saved = storage.slot("progress", Progress())
 
-// Progress is shared by every tab, so each also keeps the name of its own room, for a reload.
+// Progress is shared by every tab, so each also keeps the name of what it's showing, for a reload.
 live tab_room = storage.slot("room", "", area: :session, shows_notice: false)
 
 // Where the page opens, unless a link says otherwise. If that's a party, the first room stands in
@@ -35,6 +36,9 @@ live usual_index: Int = if @usual is :room(index) { index } else { 0 }
 
 // The party that the address named as the page loaded.
 var linked: Party? = party_coded(router.query("party") else "")
+
+// Following a link enters its party, but a reload or a new tab only comes back to one.
+var has_followed_link = @linked is some(party) and @tab_room.value != party.name()
 
 // Where the game in hand is.
 pub var venue = Venue.room(@usual_index)
@@ -240,10 +244,9 @@ action await_guests(party: Party, is_entry: Bool) {
   if is_entry { record_entry() }
 }
 
-// Following a link enters its party, but a reload or a new tab only comes back to one.
 task open_first_party {
   party = @awaited else return
-  await_guests(party, @linked is not none and @tab_room.value != party.name())
+  await_guests(party, @has_followed_link)
 }
 
 fn begin(place: Venue, take its_room: Room) {
@@ -260,10 +263,14 @@ fn record_entry() {
 }
 
 task keep_tab_room {
-  run while @awaited is none
-  restart on @venue
+  restart on @destination
 
-  @tab_room.set(@room.name)
+  name = @awaited.map(party => party.name()) else @room.name
+  @tab_room.set(name)
+
+  // Back or Forward may show this page again, after another in the same tab has saved its own.
+  window.on_pageshow(_ => @tab_room.set(name))
+  await sleep(forever)
 }
 
 pub fn undo_move() {
