@@ -129,6 +129,13 @@ test "in the Portrait Gallery, each camp gets a nightcap, and the Countess copie
   }
 }
 
+test "the Portrait Gallery's tip takes the chair before the second gift, as both wins in par do" {
+  room = rooms[3]
+  expect par_wins(room).map(win => route(win)).sorted() == ["2EB", "A2E"]
+  (_, after_chair) = (room.tip else "").cut_text("take the chair")
+  expect (after_chair else "").contains("give the other camp one")
+}
+
 test "in the Orangery, the spares go to one guest in any order, and then both chairs help" {
   room = room_that_says(
     "Three fashions can travel at once, from one guest and in any order. Then help them along from both chairs."
