@@ -81,6 +81,60 @@ test "there's a test below for every room" {
   expect rooms.size == 12 and Set.of(rooms.map(room => room.tip)).size == 12
 }
 
+// These words of a tip ask for so many moves, each at one of these guests or chairs.
+data Step { words: Text, marks: Text, moves: Int = 1 }
+
+fn steps_named(room: Room) -> List<Step> {
+  match room.name {
+    "The Cloakroom" => [
+      Step { words: "Give him all three spares", marks: "D", moves: 3 },
+      Step { words: "change seat", marks: "2" },
+    ]
+    "The Portrait Gallery" => [
+      Step { words: "Give each camp a nightcap", marks: "ABDE", moves: 2 },
+      Step { words: "from that chair", marks: "2" },
+    ]
+    "The Orangery" => [
+      Step { words: "Three fashions can travel at once, from one guest", marks: "D", moves: 3 },
+      Step { words: "from both chairs", marks: "12", moves: 2 },
+    ]
+    "The Throne Room" => [
+      Step { words: "Start the fashions in the middle", marks: "FG", moves: 3 },
+      Step { words: "come back", marks: "1" },
+      Step { words: "help them along", marks: "DH", moves: 2 },
+    ]
+
+    // These tips name one step at most, or things to do at the same time.
+    "The Grand Staircase" | "The Antechamber" | "The Library" | "The North Terrace" => []
+    "The Council Chamber" | "The Music Room" | "The Hall of Mirrors" | "The Banqueting Hall" => []
+    else => panic("list the steps in the tip of {room.name}")
+  }
+}
+
+// Other moves may come between the steps.
+fn follows(win: [Turn], steps: [Step]) -> Bool {
+  wanted = steps.flat_map(step => List.filled(step.moves, step.marks))
+  var done = 0
+  for turn in win {
+    if wanted.get(done) is some(marks) and marks.contains("{mark_of(turn)}") { done += 1 }
+  }
+
+  done == wanted.size
+}
+
+test "every tip's steps, in the order written, fit a win in par" {
+  set_time_limit(120s)
+  for room in rooms {
+    tip = room.tip else panic("a room has a tip")
+    steps = steps_named(room).sorted_by(step => {
+      tip.find_bytes(step.words) else panic("“{tip}” doesn't say “{step.words}”")
+    })
+
+    if steps.is_empty() { continue }
+    if not par_wins(room).any(win => follows(win, steps)) { panic("no win in par fits “{tip}”") }
+  }
+}
+
 test "the Cloakroom's tip wins in par, in any order" {
   room = room_that_says(
     "Everyone here watches the Duke, and two of them watch you too. Give him all three spares, then change seat while it sinks in."
