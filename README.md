@@ -43,6 +43,7 @@ Also from the owner:
 - The count of moves, the deadline, the score and a hint count only the game in play. A change of room or a reload starts afresh, with nothing to undo.
 - Hints are free, and a win that's undone keeps its score.
 - If saved progress is damaged, say by a score of 4.5, every room starts with no score and nothing is said. The old text is kept under "progress.unread".
+- Where a tip names steps, they're in an order that can win in par.
 - On a stalled connection, a hint or a party comes at most two seconds later than it would offline, and the page may pause. If the server answers afterward, that changes nothing.
 - It's enough that a hint's "shortest" and "too late" are tested, and not proved.
 - In a window of 1280 by 600 or more, a seat's explanation is wholly in view while you point at it. Once the monarch has arrived, it says what a guest "would have copied".
@@ -187,7 +188,7 @@ A win that's about to be recorded is checked to be from par to the deadline. Tha
 - **The solver finds the shortest win.** It's compared with the model on 200 random halls of six to ten guests, with mixed bags and up to seven moves.
 - **Hints are the best advice.** They're compared with the model in all twelve rooms, after every first move, and after slips that leave at most six moves. In between, the tests only check that following them wins.
 - **Counting hints, and the mark.** Page tests play the owner's cases, and three tabs that play at once. Layout tests show that the count, a marked verdict and fully marked lists fit a phone and a laptop, and that the title takes two lines at most on phones from 360 to 390 pixels wide.
-- **Tips.** tips.tests holds each tip against every way of winning its room in par, or for the Cloakroom plays it out. A tip may not describe a slower win.
+- **Tips.** tips.tests holds each tip against every way of winning its room in par, or for the Cloakroom plays it out. A tip may not describe a slower win, and its steps, in the order written, have to fit a win in par.
 - **All that the page shows and does:** the drawings, arrows, tallies, total of crowns, undo, keys and saving. Page tests read these back, and play all twelve rooms through. In every room, they compare the bubbles and the report with what the guests are then drawn in.
 - **Explanations.** Every seat's is in view in every room, at 1280 by 600 and two taller sizes, and at 1280 by 600 in the one of the first fifty Balls that has the longest. Around each room's last move, what guests are said to copy is compared with the round.
 - **Phones.** A room is won by tapping each part of a seat, scrolling changes nothing, and long random runs of taps are compared with the rules above. Every control fits a screen that's 320 pixels wide, and every room fits four sizes of phone on its side. At 390 by 800 the controls are in view in every room. Of the parties, the tallest and the widest among the first fifty are tried, both upright and on their side. That's in Chromium's imitation of a touch screen, and not on a real phone.

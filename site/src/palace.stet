@@ -101,7 +101,7 @@ const antechamber = Room {
 const gallery = Room {
   name: "The Portrait Gallery",
   story: "Forty ancestors look down from the walls, and not one of them is wearing a nightcap.",
-  tip: "The Countess watches both camps, and a chair. Give each camp a nightcap, and win her over from that chair.",
+  tip: "Give the Archbishop's camp a nightcap, take the chair the Countess watches, then give the other camp one.",
   par: 3,
   hall: lay_out(
     [

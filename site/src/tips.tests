@@ -91,8 +91,9 @@ fn steps_named(room: Room) -> List<Step> {
       Step { words: "change seat", marks: "2" },
     ]
     "The Portrait Gallery" => [
-      Step { words: "Give each camp a nightcap", marks: "ABDE", moves: 2 },
-      Step { words: "from that chair", marks: "2" },
+      Step { words: "Give the Archbishop's camp a nightcap", marks: "AB" },
+      Step { words: "take the chair", marks: "2" },
+      Step { words: "give the other camp one", marks: "DE" },
     ]
     "The Orangery" => [
       Step { words: "Three fashions can travel at once, from one guest", marks: "D", moves: 3 },
@@ -167,7 +168,7 @@ test "in the Antechamber, the hat and the outfit go to different guests from dif
 
 test "in the Portrait Gallery, each camp gets a nightcap, and the Countess copies you" {
   room = room_that_says(
-    "The Countess watches both camps, and a chair. Give each camp a nightcap, and win her over from that chair."
+    "Give the Archbishop's camp a nightcap, take the chair the Countess watches, then give the other camp one."
   )
   countess = seat_marked(room.hall.seats, 'C')
   expect initials(room.hall, :hat) == "ddmnn"
