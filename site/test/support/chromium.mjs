@@ -82,6 +82,15 @@ class Tab {
     await this.send("Emulation.setTouchEmulationEnabled", { enabled: isTouch });
   }
 
+  // `scheme` is "dark" or "light".
+  async forceColors(scheme) {
+    const features = [
+      { name: "forced-colors", value: "active" },
+      { name: "prefers-color-scheme", value: scheme },
+    ];
+    await this.send("Emulation.setEmulatedMedia", { features });
+  }
+
   // Ends the animations in progress, so that nothing is measured halfway through one.
   async settle() {
     await this.run(() => {
