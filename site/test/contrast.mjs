@@ -1,8 +1,9 @@
 #!/usr/bin/env node
-// With forced colors, dark or light, names can be read and the marks in the bag can be seen.
-// A page test can't force colors.
+// With forced colors, dark or light, every word on every screen can be read, and the marks in the
+// bag can be seen. A page test can't force colors.
 import assert from "node:assert/strict";
 import { hint, withSite } from "./support/chromium.mjs";
+import { screens } from "./support/screens.mjs";
 
 // Runs in the page, and gives the colors of the pixels in each box of a picture.
 async function readPixels(png, boxes) {
@@ -31,8 +32,8 @@ function contrast(...colors) {
   return (Math.max(a, b) + 0.05) / (Math.min(a, b) + 0.05);
 }
 
-// Runs in the page, and gives the box and the color of each of the words and icons in a part of it.
-function findWords(selector) {
+// Runs in the page, and gives the box and the color of each of the words and icons in view.
+function findWords() {
   const pen = new OffscreenCanvas(1, 1).getContext("2d", { willReadFrequently: true });
   const found = [];
   const add = (words, element, box) => {
@@ -45,7 +46,7 @@ function findWords(selector) {
     found.push({ words, box: box.toJSON(), ink: (red << 16) | (green << 8) | blue });
   };
 
-  for (const element of document.querySelectorAll(`${selector} *`)) {
+  for (const element of (document.querySelector("dialog[open]") ?? document.body).querySelectorAll("*")) {
     if (element.matches(".glyph")) add(`the icon of ${element.parentElement.ariaLabel}`, element, element.getBoundingClientRect());
     for (const node of element.childNodes) {
       if (node.nodeType !== Node.TEXT_NODE || !node.data.trim()) continue;
@@ -58,9 +59,9 @@ function findWords(selector) {
   return found;
 }
 
-async function findFaintWords(tab, selector) {
+async function findFaintWords(tab) {
   await tab.settle();
-  const found = await tab.run(findWords, selector);
+  const found = await tab.run(findWords);
   assert.ok(found.length >= 6);
   const pictures = await photograph(tab, found.map((it) => it.box));
   return found.flatMap(({ words, ink }, i) => {
@@ -96,9 +97,12 @@ await withSite(async (_server, openTab) => {
       await tab.expectText(".remarks", /Give the Duke the nightcap/);
     });
     if (hinted !== "Nightcap") faults.push(`${scheme}: a hint marks [${hinted}]`);
-    for (const fault of await findFaintWords(tab, ".floor")) faults.push(`${scheme}: ${fault}`);
     const picked = await findChangedGarments(tab, () => tab.click(".pocket:nth-of-type(3)"));
     if (picked !== "Slippers") faults.push(`${scheme}: picking the slippers marks [${picked}]`);
+
+    for await (const screen of screens(tab)) {
+      for (const fault of await findFaintWords(tab)) faults.push(`${scheme}, ${screen}: ${fault}`);
+    }
   }
 
   assert.ok(faults.length === 0, faults.join("\n"));

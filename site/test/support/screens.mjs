@@ -6,6 +6,9 @@ export async function* screens(tab) {
   await tab.click(hint);
   await tab.expectText(".remarks", /Give the Duke/);
   yield "a hint";
+  await tab.click("[data-mark=E]");
+  await tab.expectText(".inspector h3", /The Earl/);
+  yield "a guest who is pointed at";
   await tab.click(".pocket:nth-of-type(3)");
   yield "a picked garment";
   for (const chair of "2121212") await tab.click(`[data-mark="${chair}"]`);
