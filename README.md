@@ -43,6 +43,7 @@ Also from the owner:
 - The count of moves, the deadline, the score and a hint count only the game in play. A change of room or a reload starts afresh, with nothing to undo.
 - Hints are free, and a win that's undone keeps its score.
 - If saved progress is damaged, say by a score of 4.5, every room starts with no score and nothing is said. The old text is kept under "progress.unread".
+- In a high-contrast theme (forced colors), dark or light, names are as readable as the page's other text, and both the hinted garment and the picked one stand out.
 - Where a tip names steps, they're in an order that can win in par.
 - On a stalled connection, a hint or a party comes at most two seconds later than it would offline, and the page may pause. If the server answers afterward, that changes nothing.
 - It's enough that a hint's "shortest" and "too late" are tested, and not proved.
@@ -193,6 +194,7 @@ A win that's about to be recorded is checked to be from par to the deadline. Tha
 - **Explanations.** Every seat's is in view in every room, at 1280 by 600 and two taller sizes, and at 1280 by 600 in the one of the first fifty Balls that has the longest. Around each room's last move, what guests are said to copy is compared with the round.
 - **Phones.** A room is won by tapping each part of a seat, scrolling changes nothing, and long random runs of taps are compared with the rules above. Every control fits a screen that's 320 pixels wide, and every room fits four sizes of phone on its side. At 390 by 800 the controls are in view in every room. Of the parties, the tallest and the widest among the first fifty are tried, both upright and on their side. That's in Chromium's imitation of a touch screen, and not on a real phone.
 - **Controls.** site/test/controls.mjs visits twelve screens at seven sizes, and finds nothing over any enabled control but a toast, and nothing that scrolls sideways. At 1280 by 800 it also presses each control at its four edges with a mouse.
+- **High contrast.** With Chromium's dark and light forced colors, site/test/contrast.mjs finds a contrast of 4.5 to 1 or more for the words and icons in view on those screens, except on disabled buttons. It also checks that a hint, and then a pick, plainly change just that garment.
 - **Playing offline.** site/test/offline.mjs loads the built site, stops its server and uses each control. It also wins a party, and has the browser refuse to copy its link.
 - **A bad connection.** stalled.mjs plays the owner's cases. connection.mjs times hints and parties against the same ones offline, while the server is silent, stops halfway, trickles or refuses late. The compiler checks that nothing waits for a worker except through `background.compute`, which has the time limit.
 - **Acting in midair.** Moves, undos, restarts, hints, reloads and changes of room are tried during an ordinary, a winning and a losing round, and in long random runs. The page is compared with a plain stack of games and their counts of hints after each step, and its bests and marks at the end.

@@ -30,6 +30,15 @@ h1, h2, h3 { font-family: var(--font-heading); letter-spacing: 0 }
 /* The look shrinks a pressed button, which would lose a click at its edge. */
 button:active { scale: none }
 
+/* The look exempts a chosen button from forced colors, so none of the page's own may reach it. */
+@media (forced-colors: active) {
+  button:is([aria-pressed="true"], [aria-current="true"]) {
+    background: Highlight !important;
+    color: HighlightText !important;
+    outline-color: CanvasText;
+  }
+}
+
 @media (prefers-reduced-motion: reduce) {
   *, ::before, ::after { animation: none !important; transition: none !important }
 }

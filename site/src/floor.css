@@ -63,3 +63,8 @@ svg {
 @media (max-width: 66rem) and (max-height: 30rem) and (orientation: landscape) {
   svg { height: 100%; max-height: none; margin: 0; padding-bottom: 0.25rem }
 }
+
+/* A preview's tag would blur the name of its chair. */
+@media (forced-colors: active) {
+  .ghost :is(.tag, .name) { display: none }
+}

@@ -31,3 +31,10 @@
 @media (max-width: 66rem), (orientation: portrait) {
   .name { font-size: 18px }
 }
+
+/* The theme's color replaces the floor's here, but a browser leaves what's drawn on it alone. */
+@media (forced-colors: active) {
+  .name { fill: CanvasText; stroke: Canvas; stroke-width: 4; stroke-linejoin: round; paint-order: stroke }
+  .target { fill-opacity: 0.4 }
+  .seat:focus-visible .target { stroke: CanvasText }
+}

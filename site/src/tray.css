@@ -93,3 +93,13 @@
   .controls { justify-content: center }
   .remarks { text-align: center }
 }
+
+@media (forced-colors: active) {
+  .pocket.hinted {
+    forced-color-adjust: none;
+    background: Mark;
+    color: MarkText;
+    box-shadow: 0 0 0 3px CanvasText;
+    outline-color: CanvasText;
+  }
+}
