@@ -77,14 +77,14 @@ From the owner, for rooms and parties alike:
 - A game's hints are counted beside its moves, as in "2 made, par 4, 1 hint". With none, that line doesn't mention them. They cost no moves and no crowns.
 - A hint counts when the footman answers, even if he only says to undo. Asking again with no move, Undo or Restart in between adds nothing, and nor does a hint that's cut short before he answers.
 - Undoing a move doesn't take a hint back. Restart begins a game with no hints, as a reload or a change of room does.
+- With no move made, Restart still does nothing, even after a hint. To be rid of that count, make a move and restart, or reload.
+- Undoing a restart brings back the earlier game with its own count. Hints heard since the restart belong to the game that's dropped.
 - A win says "You took 4 moves and 1 hint, and par is 4.", or "2 hints", or "no hints". A loss doesn't mention them.
 - A win in par with no hints marks that room or party "Unaided". The word is in that win's verdict, and with its crowns in the list of rooms, "Today" and "Recent".
 - The mark is saved and shared between tabs as a best is, and nothing played later takes it away. Scores that were saved before there were marks are kept, without one.
 
 Where the owner is silent, this page decides:
 
-- With no move made, Restart still does nothing, even after a hint. To be rid of that count, make a move and restart, or reload.
-- Undoing a restart brings back the earlier game with its own count. Hints heard since the restart belong to the game that's dropped.
 - A saved mark is believed only beside a saved best of par, since no game could give it otherwise.
 
 ### Parties
@@ -122,7 +122,7 @@ Where the owner is silent, this page decides:
 
 The slowest time measured is **2.6 seconds**, for Ball 732245. A typical Ball takes under 0.1 s. The slowest Reception took 0.4 s, and the slowest Tea Party 0.1 s.
 
-To find those, all 2,999,997 parties were made once in native code, and none needed a standby. The slowest of each kind, including 100 Balls, were then timed in Chromium, from pressing "Enter" until the hall was on the page. Offline, the times were much the same. That was on a server with four AMD EPYC cores, so a slow laptop could take over three seconds for the very slowest Balls.
+To find those, all 2,999,997 parties were made once in native code, and none needed a standby. The slowest of each kind, including 100 Balls, were then timed in Chromium, from pressing "Enter" until the hall was on the page. Offline, the times were much the same. That was on a server with four AMD EPYC cores, so a slow laptop could take over three seconds for the very slowest Balls. The owner has said that this will do.
 
 ## What's proved
 

@@ -34,3 +34,10 @@ test "the help explains the mark" {
   tab.click("How to play")
   expect tab.has_text(css("dialog"), "a win in par with no hints is marked Unaided for good.")
 }
+
+test "the help promises no more of Undo and Restart than they do for a count of hints" {
+  tab = open_tab("/")
+  tab.click("How to play")
+  expect tab.has_text(css("dialog"), "Undoing a move takes no hint back.")
+  expect tab.has_text(css("dialog"), "After a move, Restart begins a game with none.")
+}

@@ -36,9 +36,9 @@ pub view Help(on.close) {
       <Example hats={[:bedtime, :dandy]}>"One of two: no change"</Example>
     </div>
     <p>
-      "Par is the fewest moves that can win a room, and earns three crowns. One move more earns two. Hints cost no moves and no crowns, but a win in par with no hints is marked "
+      "Par is the fewest moves that can win a room, and earns three crowns. One move more earns two. Hints cost no moves or crowns, but a win in par with no hints is marked "
       <b>"Unaided"</b>
-      " for good. Undo doesn't take a hint back, but Restart begins a game with none."
+      " for good. Undoing a move takes no hint back. After a move, Restart begins a game with none."
     </p>
     <h3>"Parties"</h3>
     <p>
