@@ -1,5 +1,7 @@
 # Reviews
 
+The three bugs below have since been fixed, and so have the names in a high-contrast theme. The owner has let the other remarks stand.
+
 ## 2027-01-09, of 2eeeb3a
 
 I played the built site in Chromium, by mouse, keyboard and imitated touch, and found two bugs. Neither is in the rules, and neither loses a score.
