@@ -2,8 +2,8 @@ import test_tabs { BrowserTab, css, open_tab, wait }
 import ./host { host }
 import ./party { Kind, Party }
 import ./playing {
-  Silence, ask_for, attend, bag, clothes_in, enter, follow_hints, has_exactly, let_in, open_party,
-  recent, whereabouts,
+  Silence, ask, ask_for, attend, bag, clothes_in, enter, follow_hints, give, has_exactly, let_in,
+  open_party, recent, status, whereabouts,
 }
 import ./speaker { Speaker }
 import ./wording { capitalized, garment_name, seat_label }
@@ -138,4 +138,30 @@ test "a copied link gives another player the party that you began with" {
 
   attend(tab, Party { kind: :tea, number: 5 })
   expect tab.texts(css(".tip")) == ["Copy link"]
+}
+
+test "if you turn back while guests arrive, the game still has its hint and what you had picked" {
+  tab = open_tab("/")
+  give(tab, "Nightcap", "D")
+  _ = ask(tab)
+  tab.click("Slippers")
+  ask_for(tab, :ball, "732245")
+  expect tab.is_visible("The guests are arriving…")
+  enter(tab, 1)
+  wait(10s)
+  expect whereabouts(tab) == "The Cloakroom: 1 made, par 4, 1 hint"
+  expect status(tab) == "A footman whispers: “Give the Duke the pajamas. You can win in 3 moves.”"
+  expect tab.texts(css(".pocket[aria-pressed=true]")) == ["Slippers"] and recent(tab).is_empty()
+}
+
+test "a link's party isn't entered if you go back to your room before its guests have arrived" {
+  tab = open_tab("/")
+  enter(tab, 6)
+  tab.visit("/?party=ball-732245")
+  expect tab.is_visible("The guests are arriving…")
+  enter(tab, 6)
+  wait(10s)
+  expect whereabouts(tab) == library and tab.address() == "/" and recent(tab).is_empty()
+  tab.reload()
+  expect whereabouts(tab) == library
 }

@@ -239,3 +239,26 @@ test "a tap near the bottom of Number or Enter works, and a refusal moves no but
   let_in()
   expect whereabouts(tab) == "Tea Party 17: 0 made, par 4"
 }
+
+test "each party has its story, and in one the list opens at the parties, with its kind chosen" {
+  set_time_limit(120s)
+  (code, kind, story) = each(
+    (
+      "tea-17",
+      "Tea Party",
+      "Every little finger in the room is raised, and most are pointing at you.",
+    ),
+    (
+      "reception-17",
+      "Reception",
+      "Everyone is shaking hands, and trying very hard not to look down.",
+    ),
+    ("ball-17", "Ball", "A thousand candles are burning, and each of them shows off your stripes."),
+  )
+
+  tab = open_party(code)
+  expect tab.texts(css(".story")) == [story]
+  tab.click("Rooms & parties")
+  expect tab.texts(css("[role=tab][aria-selected=true]")) == ["Parties"]
+  expect Kind.from_name(tab.value("Kind"))?.title == kind
+}

@@ -1,5 +1,5 @@
 import test_tabs { css, open_tab }
-import ./playing { Silence, choose, countdown, dress_the_duke, fidget, follow_hints, give }
+import ./playing { Silence, choose, countdown, dress_the_duke, enter, fidget, follow_hints, give }
 import ./speaker { Speaker }
 
 with test_tabs, Speaker = Silence {}
@@ -64,4 +64,20 @@ test "when the moves run out you lose, and can only start again" {
   expect countdown(tab) == ["The monarch has arrived", "7 made, par 4"]
   tab.click("Restart")
   expect countdown(tab) == ["The monarch arrives in 7 moves", "0 made, par 4"]
+}
+
+test "the monarch has other words for a win of two crowns, and for a win of one" {
+  tab = open_tab("/")
+  enter(tab, 4)
+  for mark in ["A", "D"] { give(tab, "Nightcap", mark) }
+  for mark in ["2", "1"] { choose(tab, mark) }
+  expect tab.attribute(css(".verdict .crowns"), "aria-label") == "2 of 3 crowns"
+  expect tab.texts(css(".quote")) == ["“Nobody told us it was to be pajamas. One moment.”"]
+  enter(tab, 1)
+  fidget(tab, 2)
+  dress_the_duke(tab)
+  expect tab.attribute(css(".verdict .crowns"), "aria-label") == "1 of 3 crowns"
+  expect tab.texts(css(".quote")) == ["“We could have sworn we saw a tailcoat. No matter.”"]
+  tab.click("Room 1 of 12")
+  expect tab.texts(css(".total")) == ["3 of 36 crowns"]
 }

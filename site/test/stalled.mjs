@@ -42,6 +42,23 @@ await withSite(async (server, openTab) => {
   assert.deepEqual(await tab.texts(".hinted"), []);
   await tab.expectText(".remarks", /^You give the Duke your nightcap/);
 
+  // A hint that a move cuts short never counts, however late the server answers.
+  tab = await openAndStall();
+  await tab.click(hint);
+  await tab.click(".pocket:nth-of-type(1)");
+  await tab.expectText(".remarks", /The footman is thinking/);
+  await tab.click("[data-mark=D]");
+  await sleep(2000);
+  await recover();
+  assert.equal(await whereabouts(tab), "The Cloakroom: 1 made, par 4");
+  for (const pocket of "23") {
+    await tab.click(`.pocket:nth-of-type(${pocket})`);
+    await tab.click("[data-mark=D]");
+  }
+  await tab.click("[data-mark='2']");
+  await tab.expectText(".result", /^You took 4 moves and no hints, and par is 4\.$/);
+  assert.deepEqual(await tab.texts(".verdict .unaided"), ["Unaided"]);
+
   // A party comes, and the late answer doesn't begin it again.
   tab = await openAndStall();
   await expectWithin(3000, async () => {
