@@ -198,7 +198,7 @@ A win that's about to be recorded is checked to be from par to the deadline. Tha
 - **Playing offline.** site/test/offline.mjs loads the built site, stops its server and uses each control. It also wins a party, and has the browser refuse to copy its link.
 - **A bad connection.** stalled.mjs plays the owner's cases. connection.mjs times hints and parties against the same ones offline, while the server is silent, stops halfway, trickles or refuses late. The compiler checks that nothing waits for a worker except through `background.compute`, which has the time limit.
 - **Acting in midair.** Moves, undos, restarts, hints, reloads and changes of room are tried during an ordinary, a winning and a losing round, and in long random runs. The page is compared with a plain stack of games and their counts of hints after each step, and its bests and marks at the end.
-- **Nothing goes stale.** Seven `tested claim`s in session.stet are checked after every event of a page test: the round on show, the hint, the seat that's pointed at and the move that a finger has chosen all belong to the game in play, which can be undone if it has a move and has the room's own hall and deadline if it hasn't. The room in hand is the one that the page takes you to be in.
+- **Nothing goes stale.** Seven `tested claim`s in session.stet and travel.stet are checked after every event of a page test: the round on show, the hint, the seat that's pointed at and the move that a finger has chosen all belong to the game in play, which can be undone if it has a move and has the room's own hall and deadline if it hasn't. The room in hand is the one that the page takes you to be in.
 
 The look and the animation were checked from screenshots. No test covers the style that stops two taps from zooming. The notes are counted by tests, but nobody has listened to them.
 
@@ -213,8 +213,8 @@ The page is all in site/src, where a view's styles are in the .css file beside i
 | party, draft, host, stories, venue | What a party is known by, and how it's made into a room |
 | solver, advice | The search behind par and hints |
 | turn, wording, geometry, progress | What the page says, where it draws it, and what it saves |
-| session, link, background, commands, sound, speaker | The page's state, address, workers, keys and music |
-| app, floor, seat, bubble, flights, procession, tray, verdict, tallies, inspector, directory, parties, score, help | The views |
+| session, travel, saved, background, commands, sound, speaker | The game in play, where you are, what's saved, workers, keys and music |
+| app, floor, seat, bubble, flights, procession, tray, verdict, tallies, inspector, directory, parties, score, best_and_link, help | The views |
 | wardrobe, figure, monarch | The drawings |
 
 To add a room, draw its plan in palace.stet and list it in `rooms`. The tests fail if its par is wrong, if its guests would change clothes without you, or until its tip has a test in tips.tests.

@@ -8,7 +8,7 @@ import ./directory { Directory, Wing }
 import ./floor { Floor }
 import ./help { Help }
 import ./inspector { Inspector }
-import ./link { BestAndLink }
+import ./best_and_link { BestAndLink }
 import ./palace { rooms }
 import ./party { Party }
 import ./procession { Procession }
@@ -16,6 +16,7 @@ import ./session
 import ./sound
 import ./speaker { Speaker, WebAudio }
 import ./tallies { Tallies }
+import ./travel
 import ./tray { Tray }
 
 with Speaker = WebAudio {}
@@ -38,14 +39,14 @@ view Page() {
     on.click={session.lift_finger()}
     on.keydown={
       if @overlay is none
-          and session.awaited is none
+          and travel.awaited is none
           and @listener.press(event, commands.all) is some(chosen) {
         commands.run(chosen)
       }
     }
   >
     <Masthead/>
-    if session.awaited is some(party) { <Arrivals party={party}/> } else { <Scene/> }
+    if travel.awaited is some(party) { <Arrivals party={party}/> } else { <Scene/> }
     if @overlay is some(:directory(wing)) {
       <Directory first_wing={wing} on.close={@overlay = none}/>
     }
@@ -81,12 +82,10 @@ view Masthead() {
     <h1>"Pajamas " <i>"at the"</i> " Coronation"</h1>
     <button
       class="ghost"
-      on.click={
-        @overlay = :directory(if session.destination is :room(_) { :rooms } else { :parties })
-      }
+      on.click={@overlay = :directory(if travel.place is :room(_) { :rooms } else { :parties })}
     >
       <Icon name={icons.castle}/>
-      match session.destination {
+      match travel.place {
         :room(index) => "Room {index + 1} of {rooms.size}"
         :party(_) => "Rooms & parties"
       }

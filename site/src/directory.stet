@@ -9,8 +9,9 @@ import ./hall { Hall }
 import ./palace { rooms }
 import ./parties { Parties }
 import ./room { most_crowns }
+import ./saved
 import ./score { Score }
-import ./session
+import ./travel
 
 pub table Wing | title: Str {
   rooms        | "Rooms"
@@ -25,7 +26,7 @@ pub view Directory(first_wing: Wing, on.close) {
     <header>
       <h2>"The palace"</h2>
       <p class="total">
-        "{session.saved.value.total_crowns()} of {rooms.size * most_crowns} crowns"
+        "{saved.progress.value.total_crowns()} of {rooms.size * most_crowns} crowns"
       </p>
       <button class="ghost icon" aria-label="Close" on.click={on.close()}>
         <Icon name={icons.x}/>
@@ -54,10 +55,10 @@ view Rooms(on.choose) {
     for index, room in rooms key index {
       <button
         class="plain room"
-        aria-current={session.destination == :room(index)}
-        autofocus={session.destination == :room(index)}
+        aria-current={travel.place == :room(index)}
+        autofocus={travel.place == :room(index)}
         on.click={
-          session.enter(:room(index))
+          travel.go_to(:room(index))
           on.choose()
         }
       >

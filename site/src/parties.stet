@@ -2,11 +2,12 @@
 import icons { Icon }
 import time
 import ./party { Kind, Party, last_number, parse_number, parties_on }
+import ./saved
 import ./score { Score }
-import ./session
+import ./travel
 
 pub view Parties(today: time.Date, on.choose) {
-  recent = session.saved.value.recent
+  recent = saved.progress.value.recent
 
   <div class="parties">
     <section class="today">
@@ -33,9 +34,9 @@ view Invitations(parties: [Party], on.choose) {
     for i, party in parties key i {
       <button
         class="plain party"
-        aria-current={session.destination == :party(party)}
+        aria-current={travel.place == :party(party)}
         on.click={
-          session.enter(:party(party))
+          travel.go_to(:party(party))
           on.choose()
         }
       >
@@ -47,7 +48,7 @@ view Invitations(parties: [Party], on.choose) {
 }
 
 view Request(on.choose) {
-  var kind: Kind = session.destination.as_party()?.kind else :tea
+  var kind: Kind = travel.place.as_party()?.kind else :tea
   var typed = ""
   var is_refused = false
 
@@ -57,7 +58,7 @@ view Request(on.choose) {
       return
     }
 
-    session.enter(:party(Party { kind: @kind, number }))
+    travel.go_to(:party(Party { kind: @kind, number }))
     on.choose()
   }
 
@@ -82,7 +83,7 @@ view Request(on.choose) {
     <button
       type="button"
       on.click={
-        session.surprise(@kind)
+        travel.surprise(@kind)
         on.choose()
       }
     >

@@ -1,6 +1,7 @@
 // The wall of the hall. The monarch passes one window with each move, on the way to the door.
 import ./monarch { Monarch }
 import ./session
+import ./travel
 import ./venue { Venue }
 
 pub view Procession() {
@@ -10,7 +11,7 @@ pub view Procession() {
   // There's no need to dawdle once you're ready.
   reached = if session.has_verdict { deadline } else { made }
 
-  <div class="wall" style.--hue={wallpaper_hue(session.venue)}>
+  <div class="wall" style.--hue={wallpaper_hue(travel.place)}>
     <div class="arcade" style.--bays={deadline + 1} style.--reached={reached} aria-hidden="true">
       for bay in 0..deadline {
         <div class="window" class.passed={bay < made} class.par={bay == session.room.par}></div>

@@ -4,6 +4,7 @@ import json { Json }
 import ./palace { rooms }
 import ./party { Kind, Party, PartyNumber, last_number }
 import ./room { Scorecard }
+import ./venue { Venue }
 
 const most_recent = 5
 
@@ -12,7 +13,7 @@ const most_recent = 5
 pub type Progress {
   fewest_moves: Map<Text, Int> = Map(),
   unaided: Set<Text> = Set(),
-  pub last_room: Text = "",
+  pub readonly last_room: Text = "",
   pub readonly recent: List<Party> = [],
 }
 
@@ -77,6 +78,13 @@ pub fn Progress.crowns(self, card: Scorecard) -> Int {
 }
 
 pub fn Progress.total_crowns(self) -> Int { rooms.sum(room => @crowns(room.card())) }
+
+pub fn Progress.enter(edit self, venue: Venue) {
+  match venue {
+    :room(_) => @last_room = venue.name()
+    :party(party) => @attend(party)
+  }
+}
 
 pub fn Progress.attend(edit self, party: Party) {
   claim @last_room == party.name() and identical(@fewest_moves, old @fewest_moves)

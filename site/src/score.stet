@@ -1,10 +1,10 @@
 // What the list says of a room or a party under its name.
 import ./monarch { Crowns }
 import ./room { Scorecard }
-import ./session
+import ./saved
 
 pub view Score(card: Scorecard) {
-  progress = session.saved.value
+  progress = saved.progress.value
 
   <Crowns count={progress.crowns(card)} is_unaided={progress.is_unaided(card)}/>
   <small>

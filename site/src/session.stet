@@ -1,52 +1,23 @@
 // The game that's being played, and what the player is in the middle of doing.
-import browser
-import router
-import storage
 import ./advice { Advice, advise }
 import ./attempts { Attempts }
 import ./background
 import ./game { Game }
 import ./garments { Garment }
 import ./hall { Hall, Move }
-import ./host { host }
 import ./palace { rooms }
-import ./party { Kind, Party, last_number, party_coded }
 import ./pointing { Pointing }
-import ./progress { Progress }
 import ./room { Room }
+import ./saved
 import ./sound
 import ./turn { Imitation, Turn, imitations_in, turn_of }
-import ./venue { Venue, venue_named }
 import ./wording { garment_name, refusal, report, whisper }
 
 const trade_time = 450ms
 const sweep_time = 1s
 
-pub live saved = storage.slot("progress", Progress())
-
-// Progress is shared by every tab, so each also keeps the name of what it's showing, for a reload.
-live tab_room = storage.slot("room", "", area: :session, shows_notice: false)
-
-// Where the page opens, unless a link says otherwise. If that's a party, the first room stands in
-// for it, out of sight, until its guests have arrived.
-live usual: Venue =
-  venue_named(@tab_room.value) else venue_named(@saved.value.last_room) else :room(0)
-
-live usual_index: Int = if @usual is :room(index) { index } else { 0 }
-
-// The party that the address named as the page loaded.
-var linked: Party? = party_coded(router.query("party") else "")
-
-// Following a link enters its party, but a reload or a new tab only comes back to one.
-var has_followed_link = @linked is some(party) and @tab_room.value != party.name()
-
-// Where the game in hand is.
-pub var venue = Venue.room(@usual_index)
-pub var room: Room = rooms[@usual_index]
-
-// The party whose guests are arriving, and that will then replace the game in hand.
-pub var awaited: Party? = @linked else @usual.as_party()
-pub live destination: Venue = if @awaited is some(party) { :party(party) } else { @venue }
+// The first room stands in until `begin` is given another.
+pub var room: Room = rooms[0]
 
 var attempts = Attempts(@room)
 pub live game: Game = @attempts.game
@@ -122,7 +93,11 @@ tested claim if @game.moves.is_empty() {
   @game.hall == @room.hall and @game.deadline == @room.deadline()
 }
 
-tested claim venue_named(@room.name) == some(@venue)
+pub fn begin(take room: Room) {
+  @room = room
+  @attempts = Attempts(@room)
+  forget_turn()
+}
 
 // Picking a garment again puts it back.
 pub fn pick(chosen: Int) {
@@ -153,6 +128,8 @@ pub fn focus_on(seat: Int) {
 pub fn point_away_from(seat: Int) {
   if @attention == :cursor(seat) { @attention = :away }
 }
+
+pub fn look_away() { @attention = :away }
 
 pub fn lift_finger() {
   if @is_finger { @attention = :away }
@@ -193,7 +170,7 @@ action sweep(time: Duration) {
 
 fn record_win() {
   (won, moves, hints) = (@room.card(), @game.moves.size, @game.hints)
-  @saved.change(it => it.record_win(won, moves, hints))
+  saved.progress.change(it => it.record_win(won, moves, hints))
 }
 
 pub fn ask_for_hint() {
@@ -211,66 +188,6 @@ action ask_footman() {
   (start, now) = (copy @room.hall, copy @game)
   advice = await background.compute(() => advise(start, now))
   @attempts.hear(advice)
-}
-
-// Choosing where you are keeps the game, even if you had set out for a party.
-pub fn enter(chosen: Venue) {
-  if chosen == @destination { return }
-  await_guests.stop()
-  (@awaited, @attention) = (none, :away)
-  if chosen == @venue { return record_entry() }
-
-  match chosen {
-    :room(index) => {
-      begin(chosen, rooms[index])
-      record_entry()
-    }
-    :party(party) => await_guests(party, true)
-  }
-}
-
-pub fn surprise(kind: Kind) {
-  start = 1 + Random.below(last_number)
-  if @saved.value.unwon_party(kind, start) is some(party) { enter(:party(party)) }
-}
-
-action await_guests(party: Party, is_entry: Bool) {
-  restart if running
-
-  @awaited = party
-  made = await background.compute(() => host(party))
-  @awaited = none
-  begin(:party(party), made)
-  if is_entry { record_entry() }
-}
-
-task open_first_party {
-  party = @awaited else return
-  await_guests(party, @has_followed_link)
-}
-
-fn begin(place: Venue, take its_room: Room) {
-  (@venue, @room) = (place, its_room)
-  @attempts = Attempts(@room)
-  forget_turn()
-}
-
-fn record_entry() {
-  match copy @venue {
-    :room(index) => @saved.change(it => it.last_room = rooms[index].name)
-    :party(party) => @saved.change(it => it.attend(party))
-  }
-}
-
-task keep_tab_room {
-  restart on @destination
-
-  name = @awaited.map(party => party.name()) else @room.name
-  @tab_room.set(name)
-
-  // Back or Forward may show this page again, after another in the same tab has saved its own.
-  window.on_pageshow(_ => @tab_room.set(name))
-  await sleep(forever)
 }
 
 pub fn undo_move() {

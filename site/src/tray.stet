@@ -2,6 +2,7 @@
 import icons { Icon }
 import ./directory { Wing }
 import ./session
+import ./travel
 import ./verdict { Verdict }
 import ./wardrobe { GarmentIcon }
 import ./wording { capitalized, garment_name }
@@ -29,13 +30,13 @@ pub view Tray(on.finish: Wing) {
 }
 
 view Onward(on.finish: Wing) {
-  if session.venue is :room(index) and not session.venue.is_last_room() {
-    <button class="primary" autofocus on.click={session.enter(:room(index + 1))}>
+  if travel.place is :room(index) and not travel.place.is_last_room() {
+    <button class="primary" autofocus on.click={travel.go_to(:room(index + 1))}>
       "Next room"
       <Icon name={icons.arrow_right}/>
     </button>
-  } else if session.venue is :party(party) {
-    <button class="primary" autofocus on.click={session.surprise(party.kind)}>
+  } else if travel.place is :party(party) {
+    <button class="primary" autofocus on.click={travel.surprise(party.kind)}>
       "Another party"
       <Icon name={icons.arrow_right}/>
     </button>

@@ -5,6 +5,13 @@ import ./party { Party, party_named }
 // `index` is a place in the palace's `rooms`.
 pub type Venue = room(index: Int) | party(Party)
 
+pub fn Venue.name(self) -> Text {
+  match self {
+    :room(index) => rooms[index].name
+    :party(party) => party.name()
+  }
+}
+
 pub fn Venue.as_party(self) -> Party? {
   if self is :party(party) { party } else { none }
 }

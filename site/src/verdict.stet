@@ -1,6 +1,7 @@
 // What the monarch makes of you.
 import ./monarch { Crowns, Monarch }
 import ./session
+import ./travel
 
 pub view Verdict(children: view()) {
   has_won = session.game.outcome() == :won
@@ -21,7 +22,7 @@ pub view Verdict(children: view()) {
             <Crowns count={crowns} is_unaided={card.is_unaided_win(moves, hints)}/>
           </span>
         </h3>
-        <p class="quote">{praise(crowns, session.venue.is_last_room())}</p>
+        <p class="quote">{praise(crowns, travel.place.is_last_room())}</p>
         <p class="result">"You took {moves} moves and {help}, and par is {session.room.par}."</p>
       } else {
         <h3>"You have been noticed"</h3>

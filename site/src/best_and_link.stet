@@ -1,29 +1,12 @@
-// The page's address, which is a link to the party that you're in.
+// What a party shows where a room has its tip: a button to copy its link, and your best there.
 import browser
 import icons { Icon }
 import router
-import widgets/toasts
-import ./party { party_coded }
+import ./saved
 import ./session
-
-task keep_address {
-  restart on session.destination, router.url
-
-  code = router.query("party")
-  if code is some(asked) and party_coded(asked) is none {
-    toasts.show("There is no such party.", kind: :warning, duration: 10s)
-  }
-
-  if session.destination is :party(party) {
-    router.replace("/?party={party.code()}")
-  } else if code is not none {
-    router.replace("/")
-  }
-}
 
 type Copying = untried | copied | refused(address: Text)
 
-// This takes the place of a room's tip.
 pub view BestAndLink() {
   var copying = Copying.untried
 
@@ -46,7 +29,7 @@ pub view BestAndLink() {
         }
       }
     </span>
-    if session.saved.value.best(session.room.card()) is some(best) {
+    if saved.progress.value.best(session.room.card()) is some(best) {
       <span class="best">"Your best: {best}"</span>
     }
   </div>
