@@ -221,10 +221,11 @@ To add a room, draw its plan in palace.stet and list it in `rooms`. The tests fa
 
 A party is made by drafting halls from random numbers that its par and number seed, until the solver finds one with just that par. Saved scores and shared links depend on every draw, so a change to draft.stet, or to which drafts host.stet accepts, gives people different parties under the same names.
 
-The page uses Stet's look, icons, dialog, tabs, toasts, shortcuts and undo. It leaves out these parts:
+The page uses Stet's look, icons, dialog, tabs, toasts and shortcuts. It leaves out these parts:
 
 - Tooltips would cover the guests and arrows that they're about, so explanations go beside the hall and under it. For the same reason, the only toast is for a link to no party.
 - A combobox isn't used for a party's kind, which is a plain choice of three.
 - A zoomable frame isn't used, since a puzzle has to be seen whole and the largest room fits a phone.
 - The data table isn't used for the tallies or a guest's decisions, which are three fixed lines with nothing to sort or filter.
+- The undo package brings back one whole value for every step, but undoing a move has to leave the count of hints alone, and undoing a restart has to restore it.
 - List keys move along one axis, and the seats are staggered in two, so Tab goes through them.

@@ -7,14 +7,12 @@ pub type Game {
   pub readonly hall: Hall,
   pub readonly moves: List<Move>,
   pub readonly deadline: Size,
-  pub hints: Int = 0,
 }
   claim @moves.size <= @deadline
 
 // The monarch arrives after `deadline` moves.
 pub fn Game.new(take hall: Hall, deadline: Size) -> Game {
   claim result.hall == hall and result.moves.is_empty() and result.deadline == deadline
-  claim result.hints == 0
 
   Game { hall, moves: [], deadline }
 }
@@ -40,7 +38,6 @@ pub fn Game.play(edit self, move: Move) -> Bool {
     @hall == before.hall.after_move(move).after_imitation()
       and @moves == before.moves + [move]
       and @deadline == before.deadline
-      and @hints == before.hints
   }
 
   // A slip of the hand never costs a move.

@@ -6,7 +6,7 @@ import ./venue { Venue }
 
 pub view Procession() {
   (made, left) = (session.game.moves.size, session.game.moves_left())
-  (deadline, hints) = (session.game.deadline, session.game.hints)
+  (deadline, hints) = (session.game.deadline, session.hint_count)
 
   // There's no need to dawdle once you're ready.
   reached = if session.has_verdict { deadline } else { made }

@@ -20,7 +20,6 @@ pub fn Room.deadline(self) -> Size { Int(@par) + spare_moves }
 pub fn Room.new_game(self) -> Game {
   // The monarch arrives three moves after par.
   claim result.hall == @hall and result.moves.is_empty() and result.deadline == @par + 3
-  claim result.hints == 0
 
   Game(@hall, @deadline())
 }

@@ -21,6 +21,7 @@ pub var room: Room = rooms[0]
 
 var attempts = Attempts(@room)
 pub live game: Game = @attempts.game
+pub live hint_count = @attempts.hint_count
 pub live is_playing = @game.outcome() == :playing
 var last_turn: Turn? = none
 pub live can_undo = @attempts.can_undo()
@@ -169,7 +170,7 @@ action sweep(time: Duration) {
 }
 
 fn record_win() {
-  (won, moves, hints) = (@room.card(), @game.moves.size, @game.hints)
+  (won, moves, hints) = (@room.card(), @game.moves.size, @hint_count)
   saved.progress.change(it => it.record_win(won, moves, hints))
 }
 

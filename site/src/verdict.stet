@@ -5,7 +5,7 @@ import ./travel
 
 pub view Verdict(children: view()) {
   has_won = session.game.outcome() == :won
-  (moves, hints) = (session.game.moves.size, session.game.hints)
+  (moves, hints) = (session.game.moves.size, session.hint_count)
   card = session.room.card()
   crowns = card.crowns_for(moves)
   help = if hints == 0 { "no hints" } else { hints.with_noun("hint", "hints") }
