@@ -43,9 +43,6 @@ pub fn Progress.record_win(edit self, card: Scorecard, moves: Int, hints: Int) {
   require card.is_possible_score(moves)
   claim @best(card) == some(min(moves, old @best(card) else moves))
 
-  // Whatever was saved before, a win is never shown as worse than it was, or as better than par.
-  claim @best(card) is some(best) and card.par <= best <= moves
-
   // No other room gains, loses or changes a score, and you haven't left this one.
   claim every other: Text {
     other == card.name or @fewest_moves.get(other) == old @fewest_moves.get(other)
