@@ -109,9 +109,8 @@ view Introduction() {
   <div class="introduction">
     <h2>{session.room.name}</h2>
     <p class="story">{session.room.story}</p>
-    if session.room.tip is some(tip) {
-      <p class="tip">{tip}</p>
-    } else {
+    if session.room.tip is some(tip) { <p class="tip">{tip}</p> }
+    if travel.place is :party(_) {
       <div class="tip"><BestAndLink key={session.room.name}/></div>
     }
   </div>

@@ -22,7 +22,7 @@ pub fn run(chosen: Action) {
   match chosen {
     :pick(pocket) => session.pick(pocket)
     :put_back => session.put_back()
-    :undo => session.undo_move()
+    :undo => session.undo()
     :restart => session.restart()
     :hint => session.ask_for_hint()
   }

@@ -6,7 +6,8 @@ import ./hall { Place }
 import ./model { plain_par }
 import ./party { Kind }
 
-// The ticket's table: fewest and most guests, the two pars, and the garments that nobody starts in.
+// README.md's table of parties, kept apart from `Kind` so that it can check it: the fewest and most
+// guests, the two pars, and the garments that nobody starts in.
 table row_of(kind: Kind) -> (Int, Int, Int, Int, Int) {
   :tea       => (5, 6, 3, 4, 1)
   :reception => (7, 8, 5, 6, 2)

@@ -3,7 +3,7 @@ section { container-type: inline-size; display: grid; gap: 0.2rem }
 h3 { margin: 0; font-size: 1.1rem }
 p { margin: 0 }
 
-.invitations { display: grid; grid-template-columns: repeat(3, minmax(0, 1fr)); gap: 0.4rem }
+.party-list { display: grid; grid-template-columns: repeat(3, minmax(0, 1fr)); gap: 0.4rem }
 
 .party {
   display: grid;

@@ -12,7 +12,7 @@ pub view Parties(today: time.Date, on.choose) {
   <div class="parties">
     <section class="today">
       <h3>"Today"</h3>
-      <Invitations parties={parties_on(today)} on.choose={on.choose()}/>
+      <PartyList parties={parties_on(today)} on.choose={on.choose()}/>
     </section>
     <section>
       <h3>"By number"</h3>
@@ -23,14 +23,14 @@ pub view Parties(today: time.Date, on.choose) {
       if recent.is_empty() {
         <p class="muted">"You haven't been to a party yet."</p>
       } else {
-        <Invitations parties={recent} on.choose={on.choose()}/>
+        <PartyList parties={recent} on.choose={on.choose()}/>
       }
     </section>
   </div>
 }
 
-view Invitations(parties: [Party], on.choose) {
-  <div class="invitations">
+view PartyList(parties: [Party], on.choose) {
+  <div class="party-list">
     for i, party in parties key i {
       <button
         class="plain party"

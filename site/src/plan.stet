@@ -2,20 +2,20 @@
 import ./garments { Attire, Garment, Style }
 import ./hall { Guest, Hall, Place, Seat }
 
-pub type Invitation { mark: Char, attire: Attire, watches: Text }
+pub type PlannedGuest { mark: Char, attire: Attire, watches: Text }
 
 // `watches` has the mark of each seat that the guest watches.
-pub fn invite(mark: Char, hat: Style, outfit: Style, shoes: Style, watches: Str) -> Invitation {
-  Invitation { mark, attire: Attire { hat, outfit, shoes }, watches }
+pub fn invite(mark: Char, hat: Style, outfit: Style, shoes: Style, watches: Str) -> PlannedGuest {
+  PlannedGuest { mark, attire: Attire { hat, outfit, shoes }, watches }
 }
 
 // Plans are written in the source, so a mistake in one panics.
-pub fn lay_out(rows: [Str], start: Char, guests: [Invitation], bag: [Garment]) -> Hall {
+pub fn lay_out(rows: [Str], start: Char, guests: [PlannedGuest], bag: [Garment]) -> Hall {
   var seats = empty_seats(rows)
-  for invitation in guests {
-    watches = invitation.watches.bytes.map(mark => seat_marked(seats, Char(mark)))
-    seat = seat_marked(seats, invitation.mark)
-    seats[seat].guest = Guest { attire: invitation.attire, watches }
+  for planned in guests {
+    watches = planned.watches.bytes.map(mark => seat_marked(seats, Char(mark)))
+    seat = seat_marked(seats, planned.mark)
+    seats[seat].guest = Guest { attire: planned.attire, watches }
   }
 
   Hall(seats, seat_marked(seats, start), bag)

@@ -13,11 +13,12 @@ const most_recent = 5
 pub type Progress {
   fewest_moves: Map<Text, Int> = Map(),
   unaided: Set<Text> = Set(),
-  pub readonly last_room: Text = "",
+  pub readonly last_entered: Text = "",
   pub readonly recent: List<Party> = [],
 }
 
-pub Progress is Json
+// Players already have the field saved as "last_room", though it may name a party.
+pub Progress is Json { last_entered as "last_room" }
 
 pub fn Progress.new() -> Progress { Progress {} }
 
@@ -48,7 +49,7 @@ pub fn Progress.record_win(edit self, card: Scorecard, moves: Int, hints: Int) {
     other == card.name or @fewest_moves.get(other) == old @fewest_moves.get(other)
   }
 
-  claim @last_room == old @last_room and @recent == old @recent
+  claim @last_entered == old @last_entered and @recent == old @recent
 
   // Just a win in par with no hints earns the mark, and no later win takes it away.
   claim @is_unaided(card) == (old @is_unaided(card) or (moves == card.par and hints == 0))
@@ -78,20 +79,20 @@ pub fn Progress.total_crowns(self) -> Int { rooms.sum(room => @crowns(room.card(
 
 pub fn Progress.enter(edit self, venue: Venue) {
   match venue {
-    :room(_) => @last_room = venue.name()
+    :room(_) => @last_entered = venue.name()
     :party(party) => @attend(party)
   }
 }
 
 pub fn Progress.attend(edit self, party: Party) {
-  claim @last_room == party.name() and identical(@fewest_moves, old @fewest_moves)
+  claim @last_entered == party.name() and identical(@fewest_moves, old @fewest_moves)
   claim identical(@unaided, old @unaided)
 
   // It's now the newest, and the four latest others follow in the order that they had.
   spec earlier = (old @recent).filter(other => other != party)
   claim @recent == [party] + earlier[..min(earlier.size, 4)]
 
-  @last_room = party.name()
+  @last_entered = party.name()
   @recent = [party] + @recent.filter(other => other != party)
   @recent.truncate(most_recent)
 }

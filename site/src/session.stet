@@ -191,7 +191,7 @@ action ask_footman() {
   @attempts.hear(advice)
 }
 
-pub fn undo_move() {
+pub fn undo() {
   if @attempts.undo() { forget_turn() }
 }
 

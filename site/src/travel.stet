@@ -47,7 +47,7 @@ task open_page {
     is_reload = shown_last == some(:party(party))
     reach(:party(party), if is_reload { :resumed } else { :entered })
   } else {
-    entered_last = venue_named(saved.progress.value.last_room)
+    entered_last = venue_named(saved.progress.value.last_entered)
     reach(shown_last else entered_last else :room(0), :resumed)
   }
 }

@@ -30,7 +30,7 @@ pub view Tray(on.finish: Wing) {
 }
 
 view Onward(on.finish: Wing) {
-  if travel.place is :room(index) and not travel.place.is_last_room() {
+  if travel.place is :room(index) and not travel.place.is_throne_room() {
     <button class="primary" autofocus on.click={travel.go_to(:room(index + 1))}>
       "Next room"
       <Icon name={icons.arrow_right}/>
@@ -47,7 +47,7 @@ view Onward(on.finish: Wing) {
 }
 
 view SecondThoughts() {
-  <button disabled={not session.can_undo} on.click={session.undo_move()}>
+  <button disabled={not session.can_undo} on.click={session.undo()}>
     <Icon name={icons.undo_2}/>
     "Undo"
   </button>

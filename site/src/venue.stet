@@ -16,7 +16,7 @@ pub fn Venue.as_party(self) -> Party? {
   if self is :party(party) { party } else { none }
 }
 
-pub fn Venue.is_last_room(self) -> Bool { self == :room(rooms.size - 1) }
+pub fn Venue.is_throne_room(self) -> Bool { self == :room(rooms.size - 1) }
 
 pub fn venue_named(name: Str) -> Venue? {
   if room_named(name) is some(index) {

@@ -22,7 +22,7 @@ pub view Verdict(children: view()) {
             <Crowns count={crowns} is_unaided={card.is_unaided_win(moves, hints)}/>
           </span>
         </h3>
-        <p class="quote">{praise(crowns, travel.place.is_last_room())}</p>
+        <p class="quote">{praise(crowns, travel.place.is_throne_room())}</p>
         <p class="result">"You took {moves} moves and {help}, and par is {session.room.par}."</p>
       } else {
         <h3>"You have been noticed"</h3>
@@ -36,7 +36,7 @@ pub view Verdict(children: view()) {
   </div>
 }
 
-table praise(crowns: Int, is_last_room: Bool) -> Str {
+table praise(crowns: Int, is_throne_room: Bool) -> Str {
   _ | true  => "“We shall be crowned exactly as we are. Long may we snooze.”"
   3 | false => "“Good heavens, we are overdressed. Fetch our slippers.”"
   2 | false => "“Nobody told us it was to be pajamas. One moment.”"

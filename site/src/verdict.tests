@@ -55,7 +55,7 @@ test "a slow win earns one" {
   expect tab.count(css(".verdict .crowns .missed")) == 2 and not tab.is_visible("Unaided")
 }
 
-test "when the moves run out you lose, and can only start again" {
+test "when the moves run out you lose, no further move counts, and Restart begins again" {
   tab = open_tab("/")
   fidget(tab, 4)
   for garment in ["Nightcap", "Pajamas", "Slippers"] { give(tab, garment, "D") }
