@@ -1,6 +1,6 @@
-import test_tabs { BrowserTab, css, open_tab, wait }
+import test_tabs { BrowserTab, css, open_tab }
 import ./palace { rooms }
-import ./playing { Silence, bag, countdown, dress_the_duke, enter, fidget, give, marks, status }
+import ./playing { Silence, ask, bag, countdown, dress_the_duke, enter, fidget, give, marks }
 import ./solver { legal_moves }
 import ./speaker { Speaker }
 
@@ -59,8 +59,7 @@ test "a change of room or a reload leaves no restart to undo" {
 test "with no move made, a restart keeps the hint and what you're holding" {
   tab = open_tab("/")
   tab.click("Pajamas")
-  tab.click("Hint")
-  wait(100ms)
+  _ = ask(tab)
   before = tab.screen()
   tab.press("r")
   expect tab.screen() == before and tab.is_disabled("Undo")
@@ -71,9 +70,7 @@ test "a hint's undos count only the game in play" {
   fidget(tab, 3)
   tab.click("Restart")
   fidget(tab, 4)
-  tab.click("Hint")
-  wait(100ms)
-  expect status(tab) == "A footman whispers: “It can't be done from here. Undo 2 moves.”"
+  expect ask(tab) == "A footman whispers: “It can't be done from here. Undo 2 moves.”"
 }
 
 test "every step can be undone, however many restarts there have been" {

@@ -1,8 +1,8 @@
 import random
-import test_tabs { BrowserTab, css, open_tab, wait }
+import test_tabs { BrowserTab, open_tab }
 import ./garments { Slot }
 import ./palace { rooms }
-import ./playing { Silence, Worn, aim, bubbles, drawn, enter, give, status }
+import ./playing { Silence, Worn, aim, bubbles, drawn, enter, give, let_land, seat_at, status }
 import ./solver { legal_moves }
 import ./speaker { Speaker }
 import ./wording { garment_name }
@@ -17,7 +17,7 @@ test "the bubbles show outfits and shoes too" {
   tab = open_tab("/")
   give(tab, "Pajamas", "D")
   tab.click("Slippers")
-  tab.hover(css("[data-mark=D]"))
+  tab.hover(seat_at("D"))
   expect described(bubbles(tab)) == ["A slippers", "B pajamas", "C slippers", "E pajamas"]
 }
 
@@ -52,7 +52,7 @@ test "in every room, the bubbles and the report give just what the round is seen
       seat = aim(tab, game.hall, move)
       (foretold, midway) = (bubbles(tab), drawn(tab, room.hall))
       tab.click(seat)
-      wait(1100ms)
+      let_land()
       changes = drawn(tab, room.hall).filter(it => not midway.has(it))
       expect foretold == changes
       expect reported_copies(tab) == counted(changes)

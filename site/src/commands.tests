@@ -1,7 +1,5 @@
 import test_tabs { css, open_tab, role }
-import ./playing {
-  Silence, bag, choose, converts, countdown, dress_the_duke, enter, fidget, give, marks,
-}
+import ./playing { Silence, bag, choose, converts, countdown, dress_the_duke, enter, fidget, give, marks }
 import ./speaker { Speaker }
 
 with test_tabs, Speaker = Silence {}

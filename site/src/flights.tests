@@ -1,5 +1,5 @@
 import test_tabs { BrowserTab, css, open_tab, wait }
-import ./playing { Silence, converts, countdown }
+import ./playing { Silence, converts, countdown, let_land, seat_at }
 import ./speaker { Speaker }
 
 with test_tabs, Speaker = Silence {}
@@ -7,7 +7,7 @@ with test_tabs, Speaker = Silence {}
 // Trades with the Duke, and doesn't wait for the round.
 fn hurry(tab: BrowserTab, garment: Str) {
   tab.click(garment)
-  tab.click(css("[data-mark=D]"))
+  tab.click(seat_at("D"))
 }
 
 test "the trade shows first, and then copies fly from each person who was copied" {
@@ -20,17 +20,17 @@ test "the trade shows first, and then copies fly from each person who was copied
     expect tab.count(css(".copied [data-route='{route}'] .bedtime")) == 1
   }
 
-  wait(1100ms)
+  let_land()
   expect converts(tab, :hat) == "ACD" and tab.count(css(".flight")) == 0
 }
 
 test "moves made while garments are in the air all count" {
   tab = open_tab("/")
   for garment in ["Nightcap", "Pajamas", "Slippers"] { hurry(tab, garment) }
-  tab.click(css("[data-mark='2']"))
-  tab.click(css("[data-mark='1']"))
+  tab.click(seat_at("2"))
+  tab.click(seat_at("1"))
   expect tab.count(css(".verdict")) == 0
-  wait(1100ms)
+  let_land()
   expect tab.texts(css(".result")) == ["You took 4 moves and no hints, and par is 4."]
 }
 
@@ -47,9 +47,9 @@ test "a garment that's picked in midair is still held, and is previewed once the
   tab = open_tab("/")
   hurry(tab, "Nightcap")
   tab.press("3")
-  tab.hover(css("[data-mark=D]"))
+  tab.hover(seat_at("D"))
   expect converts(tab, :shoes) == "" and tab.count(css(".bubble")) == 0
-  wait(1100ms)
+  let_land()
   expect tab.texts(css(".pocket[aria-pressed=true]")) == ["Slippers"]
   expect converts(tab, :shoes) == "D" and converts(tab, :hat) == "ACD"
 }

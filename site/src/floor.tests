@@ -1,11 +1,11 @@
 import test_tabs { BrowserTab, css, open_tab }
-import ./playing { Silence, choose, enter }
+import ./playing { Silence, choose, enter, in_seat, seat_at }
 import ./speaker { Speaker }
 
 with test_tabs, Speaker = Silence {}
 
-fn middle(tab: BrowserTab, selector: Str) -> F64 {
-  box = tab.bounding_box(css(selector))
+fn middle(tab: BrowserTab, target: Str) -> F64 {
+  box = tab.bounding_box(target)
   box.x + box.width / 2.0
 }
 
@@ -16,9 +16,9 @@ test "an arrow's head is at the end that's nearer the seat being watched" {
 
   // Only the Archbishop watches chair 1, which is to his left.
   choose(tab, "1")
-  expect middle(tab, "[data-mark='1'] .rug") < middle(tab, ".audience .head")
-  expect middle(tab, ".audience .head") < middle(tab, ".audience .shaft")
-  expect middle(tab, ".audience .shaft") < middle(tab, "[data-mark=A] .rug")
+  expect middle(tab, in_seat("1", ".rug")) < middle(tab, css(".audience .head"))
+  expect middle(tab, css(".audience .head")) < middle(tab, css(".audience .shaft"))
+  expect middle(tab, css(".audience .shaft")) < middle(tab, in_seat("A", ".rug"))
 }
 
 test "you're drawn in the chair that you moved to" {
@@ -31,7 +31,7 @@ test "you're drawn in the chair that you moved to" {
 test "a seat that had the focus in a large room isn't looked for in a small one" {
   tab = open_tab("/")
   enter(tab, 12)
-  tab.fire_event(css("[data-mark=L]"), "focus")
+  tab.fire_event(seat_at("L"), "focus")
   enter(tab, 2)
   expect tab.count(css(".inspector h3")) == 1
 }

@@ -1,8 +1,6 @@
-import test_tabs { css, open_tab, wait }
+import test_tabs { css, open_tab }
 import ./palace { rooms }
-import ./playing {
-  Silence, ask, choose, countdown, enter, fidget, follow_hints, give, marks, status,
-}
+import ./playing { Silence, ask, choose, countdown, enter, fidget, follow_hints, give, let_answer, marks, status }
 import ./speaker { Speaker }
 
 with test_tabs, Speaker = Silence {}
@@ -36,7 +34,7 @@ test "a hint counts once, when it's answered, and undoing a move doesn't take it
   tab = open_tab("/")
   tab.press("h")
   expect countdown(tab)[1] == "0 made, par 4"
-  wait(100ms)
+  let_answer()
   tab.click("Slippers")
   _ = ask(tab)
   expect countdown(tab) == ["The monarch arrives in 7 moves", "0 made, par 4, 1 hint"]

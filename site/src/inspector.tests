@@ -3,7 +3,7 @@ import test_tabs { BrowserTab, css, open_blank_tab, open_tab, wait }
 import ./garments { Slot }
 import ./hall { Hall }
 import ./palace { rooms }
-import ./playing { Silence, aim, bag, choose, converts, countdown, enter, fidget, give, open_phone }
+import ./playing { Silence, aim, bag, choose, converts, countdown, enter, fidget, give, in_seat, let_land, open_phone, seat_at }
 import ./solver { legal_moves }
 import ./speaker { Speaker }
 import ./wording { garment_name }
@@ -21,7 +21,7 @@ fn thinking_of(tab: BrowserTab, style: Str) -> Text {
 test "pointing at a guest tells whom they watch, who watches them, and what they'll do" {
   tab = open_tab("/")
   give(tab, "Nightcap", "D")
-  tab.hover(css("[data-mark=B]"))
+  tab.hover(seat_at("B"))
   expect tab.texts(css(".inspector :is(h3, p, li)")) == [
     "The Baroness",
     "Watches the Archbishop and the Duke.",
@@ -32,7 +32,7 @@ test "pointing at a guest tells whom they watch, who watches them, and what they
   ]
   expect tab.count(css(".sightline.watching")) == 2 and tab.count(css(".sightline.audience")) == 1
 
-  tab.hover(css("[data-mark=A]"))
+  tab.hover(seat_at("A"))
   expect tab.texts(css(".decisions li"))[0] == "Agrees: keeps the nightcap"
   expect tab.count(css(".seen .bedtime")) == 4
   tab.hover(css("h1"))
@@ -43,7 +43,7 @@ test "after a loss, an explanation says what a guest would have copied" {
   tab = open_tab("/")
   fidget(tab, 6)
   give(tab, "Nightcap", "D")
-  tab.hover(css("[data-mark=B]"))
+  tab.hover(seat_at("B"))
   expect tab.texts(css(".inspector :is(h3, p, li)")) == [
     "The Baroness",
     "Watches the Archbishop and the Duke.",
@@ -55,14 +55,14 @@ test "after a loss, an explanation says what a guest would have copied" {
 
   tab.click("Undo")
   tab.click("Nightcap")
-  tab.hover(css("[data-mark=D]"))
+  tab.hover(seat_at("D"))
   expect thinking_of(tab, "bedtime") == "AC"
 }
 
 // Each line that speaks of copying, from every guest's explanation.
 fn copying_lines(tab: BrowserTab, hall: Hall) -> List<Text> {
   hall.seats.filter(seat => seat.guest is not none).flat_map(seat => {
-    tab.hover(css("[data-mark={seat.mark}]"))
+    tab.hover(seat_at("{seat.mark}"))
     tab.texts(css(".inspector li"))
       .filter(line => line.lower_ascii().contains("copie"))
       .map(line => "{seat.mark}: {line}")
@@ -94,7 +94,7 @@ test "a guest is said to copy something only while a round is under way or still
     enter(tab, index + 1)
     var game = room.new_game()
     while game.outcome() == :playing {
-      wait(1100ms)
+      let_land()
       is_last = game.moves_left() == 1
       if is_last {
         expect copying_lines(tab, game.hall) == changes_in(game.hall, "Copies")
@@ -113,7 +113,7 @@ test "a guest is said to copy something only while a round is under way or still
       expect game.play(move)
     }
 
-    wait(1100ms)
+    let_land()
     regrets = changes_in(game.hall, "Would have copied")
     expect copying_lines(tab, game.hall) == regrets
     if not regrets.is_empty() { rooms_with_regrets += 1 }
@@ -125,7 +125,7 @@ test "a guest is said to copy something only while a round is under way or still
 test "the bubbles foretell a trade, which isn't made until you click" {
   tab = open_tab("/")
   tab.click("Nightcap")
-  tab.hover(css("[data-mark=D]"))
+  tab.hover(seat_at("D"))
   expect thinking_of(tab, "bedtime") == "AC" and converts(tab, :hat) == "D"
   tab.hover(css("h1"))
   expect thinking_of(tab, "bedtime") == "" and converts(tab, :hat) == ""
@@ -137,12 +137,12 @@ test "the bubbles foretell a trade, which isn't made until you click" {
 
 test "pointing at an empty chair tells who would see you there" {
   tab = open_tab("/")
-  tab.hover(css("[data-mark='2']"))
+  tab.hover(seat_at("2"))
   expect tab.texts(css(".inspector :is(h3, p)"))
     == ["Chair 2 after this move", "Watched by nobody."]
   expect tab.count(css(".sightline.idle")) == 2
   choose(tab, "2")
-  tab.hover(css("[data-mark='1']"))
+  tab.hover(seat_at("1"))
   expect tab.texts(css(".inspector p")) == ["Watched by the Archbishop and the Countess."]
   expect tab.count(css(".sightline.idle")) == 0
 }
@@ -151,7 +151,7 @@ test "a tap inspects a guest, and picking a garment afterward doesn't dress them
   tab = open_blank_tab()
   tab.add_touch_screen()
   tab.visit("/")
-  tab.tap(css("[data-mark=D]"))
+  tab.tap(seat_at("D"))
   expect tab.texts(css(".inspector h3")) == ["The Duke"]
   tab.tap("Nightcap")
   expect converts(tab, :hat) == ""
@@ -159,24 +159,24 @@ test "a tap inspects a guest, and picking a garment afterward doesn't dress them
 
 // Scrolls down by a finger that starts on this part of the page.
 fn swipe_up(tab: BrowserTab, part: Str) {
-  tab.finger_down(css(part), 20.0, 20.0)
-  tab.finger_move(css(part), 20.0, -200.0)
+  tab.finger_down(part, 20.0, 20.0)
+  tab.finger_move(part, 20.0, -200.0)
   tab.finger_up()
 }
 
 test "on a phone, you can tap a guest and scroll down from the bag to read about them" {
   tab = open_phone()
-  tab.tap(css("[data-mark=D]"))
-  swipe_up(tab, ".tray")
+  tab.tap(seat_at("D"))
+  swipe_up(tab, css(".tray"))
   expect tab.texts(css(".inspector h3")) == ["The Duke"]
 }
 
 test "scrolling by finger changes nothing on the page, wherever it starts" {
   set_time_limit(120s)
-  part = each(".wall", "[data-mark=D]", "[data-mark='2']", ".pocket:nth-of-type(2)", ".tray")
+  part = each(css(".wall"), seat_at("D"), seat_at("2"), css(".pocket:nth-of-type(2)"), css(".tray"))
   tab = open_phone()
   tab.tap("Nightcap")
-  tab.tap(css("[data-mark=B]"))
+  tab.tap(seat_at("B"))
   (before, top) = (tab.screen(), tab.bounding_box(css("h1")).y)
   swipe_up(tab, part)
   expect tab.bounding_box(css("h1")).y < top - 100.0
@@ -185,17 +185,17 @@ test "scrolling by finger changes nothing on the page, wherever it starts" {
 
 test "a preview outlasts a scroll, wherever it starts, and the next tap makes its move" {
   set_time_limit(120s)
-  part = each(".wall", "[data-mark=D]", "[data-mark='2']", ".tray")
+  part = each(css(".wall"), seat_at("D"), seat_at("2"), css(".tray"))
   tab = open_phone()
 
   // A mouse has been left where the hall will pass under it.
   tab.hover(css(".countdown"))
   tab.tap("Nightcap")
-  tab.tap(css("[data-mark=D]"))
+  tab.tap(seat_at("D"))
   swipe_up(tab, part)
   wait(1s)
   expect tab.is_visible("Tap again") and countdown(tab)[1] == "0 made, par 4"
-  tab.tap(css("[data-mark=D]"))
+  tab.tap(seat_at("D"))
   expect countdown(tab)[1] == "1 made, par 4"
 }
 
@@ -203,8 +203,8 @@ test "a first tap doesn't move its seat from under the finger, even at the foot 
   set_time_limit(120s)
   tab = open_phone()
   tab.resize(each(320, 375, 720), 900)
-  for _ in 0..2 { swipe_up(tab, ".tray") }
-  chair = css("[data-mark='2'] .target")
+  for _ in 0..2 { swipe_up(tab, css(".tray")) }
+  chair = in_seat("2", ".target")
   before = tab.bounding_box(chair)
   expect before.y > 0.0 and tab.bounding_box(css("header")).y < 0.0
   tab.tap(chair)
@@ -213,7 +213,7 @@ test "a first tap doesn't move its seat from under the finger, even at the foot 
 
 test "picking by key keeps the preview of the guest under the pointer" {
   tab = open_tab("/")
-  tab.hover(css("[data-mark=D]"))
+  tab.hover(seat_at("D"))
   tab.press("1")
   expect thinking_of(tab, "bedtime") == "AC"
 }

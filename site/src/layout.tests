@@ -1,14 +1,11 @@
 import json
-import test_tabs { BoundingBox, BrowserTab, css, open_tab, wait }
+import test_tabs { BoundingBox, BrowserTab, css, open_tab }
 import ./geometry { extent }
 import ./hall { Hall }
 import ./host { host }
 import ./palace { rooms }
 import ./party { Kind, Party }
-import ./playing {
-  Silence, attend, choose, countdown, dress_the_duke, enter, follow_hints, let_in, marks,
-  open_phone, run_out_of_time, win_unaided,
-}
+import ./playing { Silence, attend, choose, countdown, dress_the_duke, enter, follow_hints, in_seat, let_answer, let_in, marks, open_phone, run_out_of_time, seat_at, win_unaided }
 import ./progress { Progress }
 import ./room { Room }
 import ./speaker { Speaker }
@@ -85,7 +82,7 @@ test "an explanation's last line is in view in a window of 1280 by 600" {
   tab = open_tab("/")
   tab.resize(1280, 600)
   enter(tab, room)
-  tab.hover(css("[data-mark={mark}]"))
+  tab.hover(seat_at(mark))
   expect tab.texts(css(".inspector > :last-child")) == [last_line]
   expect_in_view(tab, ".inspector > *", (1280, 600), frames: "main, aside")
 }
@@ -104,7 +101,7 @@ test "from 1280 by 600 up, every seat's explanation is wholly in view, with the 
       // With a garment in hand, the neighbors' explanations are of a trade.
       if is_lost { run_out_of_time(tab, room) } else { tab.press("1") }
       for seat in room.hall.seats {
-        tab.hover(css("[data-mark='{seat.mark}']"))
+        tab.hover(seat_at("{seat.mark}"))
         expect tab.count(css(".inspector .audience")) == 1
         expect_in_view(tab, ".inspector > *, .tally", size, frames: "main, aside")
         expect_in_view(tab, ".story, .tip", size, frames: "main, .introduction")
@@ -122,7 +119,7 @@ test "where the column can't hold everything, the tip gives way only to an expla
   tab = open_tab("/")
   tab.resize(size.0, size.1)
   expect_in_view(tab, ".story, .tip", size, frames: "main, .introduction")
-  tab.hover(css("[data-mark=C]"))
+  tab.hover(seat_at("C"))
   expect_in_view(tab, ".inspector > *", size, frames: "main, aside")
 }
 
@@ -139,7 +136,7 @@ test "on a phone on its side, each room opens with its whole hall, the bag and t
     expect not tab.bounding_box(css(".floor svg")).overlaps(tab.bounding_box(css(".bar")))
 
     // No seat is too small for a finger.
-    expect tab.bounding_box(css("[data-mark=A] .target")).width >= 40.0
+    expect tab.bounding_box(in_seat("A", ".target")).width >= 40.0
   }
 
   expect not tab.overflows_horizontally(css("html"))
@@ -209,7 +206,7 @@ test "a dozen hints in the longest game add no line to the countdown" {
   enter(tab, 12)
   for _ in 0..12 {
     tab.press("h")
-    wait(100ms)
+    let_answer()
     choose(tab, marks(tab, ".seat.open").first_bytes(1))
     tab.press("u")
   }
@@ -253,7 +250,7 @@ test "the widest and the tallest parties fit a phone either way up, and so do th
       attend(tab, party)
       expect_in_view(tab, "h1, .seat, .you, .arcade, .countdown", size, frames: ".palace")
       expect_in_view(tab, ".pocket, .controls button", size, frames: ".bar")
-      expect tab.bounding_box(css("[data-mark='1'] .target")).width >= 40.0
+      expect tab.bounding_box(in_seat("1", ".target")).width >= 40.0
       follow_hints(tab, party.par())
       expect_in_view(tab, "h1, .seat, .verdict > *", size, frames: ".palace")
       expect_to_fit(tab, size.0)
@@ -287,7 +284,7 @@ test "at 1280 by 600, every seat's explanation is in view at the party with the 
   attend(tab, party)
   tab.press("1")
   for seat in host(party).hall.seats {
-    tab.hover(css("[data-mark='{seat.mark}']"))
+    tab.hover(seat_at("{seat.mark}"))
     expect tab.count(css(".inspector .audience")) == 1
     expect_in_view(tab, ".inspector > *, .tally", size, frames: "main, aside")
     expect_in_view(tab, ".story, .tip", size, frames: "main, .introduction")
@@ -312,7 +309,7 @@ test "on a phone, the parties are in reach without scrolling, even from the last
 
   // A party's moves take two taps too.
   for made in [0, 1] {
-    tab.tap(css("[data-mark='2']"))
+    tab.tap(seat_at("2"))
     expect tab.texts(css(".countdown span")) == ["{made} made, par 4"]
   }
 }

@@ -6,7 +6,7 @@ import ./advice { advise }
 import ./game { Game, Outcome }
 import ./hall { Hall, Move }
 import ./palace { rooms }
-import ./playing { Silence, aim, bag, clothes_in, enter, garment_selector, has_exactly }
+import ./playing { Silence, aim, bag, clothes_in, enter, garment_selector, has_exactly, mark_at, seat_at, seat_selector, shows_your_seat }
 import ./solver { Solver, legal_moves }
 import ./speaker { Speaker }
 import ./turn { Turn, imitations_in, turn_of }
@@ -68,7 +68,7 @@ fn Expected.take_step(edit self, tab: BrowserTab, step: Step) {
       @play(tab, solver.solve(game.hall, game.moves_left())?.first() else moves[0])
     }
     :any_move(choice) => @play(tab, moves[choice % moves.size])
-    :slip => tab.click(css("[data-mark=D]"))
+    :slip => tab.click(seat_at("D"))
     :undo => {
       tab.press("u")
       if @games.size == 1 { return }
@@ -107,8 +107,6 @@ fn Expected.take_step(edit self, tab: BrowserTab, step: Step) {
   }
 }
 
-fn seat_selector(hall: Hall, seat: Int) -> Text { "[data-mark='{hall.seats[seat].mark}']" }
-
 fn thoughts_in(hall: Hall) -> List<Text> {
   imitations_in(hall)
     .map(it => "[data-thinker={hall.seats[it.seat].mark}] {garment_selector(it.garment)}")
@@ -133,7 +131,7 @@ fn Expected.check(self, tab: BrowserTab) {
     == [room.name, "{game.moves.size} made, par {room.par}{hints}"]
   expect tab.is_disabled("Undo") == (@games.size == 1)
   expect tab.is_disabled("Restart") == game.moves.is_empty()
-  expect tab.count(css("{seat_selector(hall, hall.your_seat)}[aria-label^='You,']")) == 1
+  expect shows_your_seat(tab, hall)
   if not is_over {
     expect bag(tab) == hall.bag.map(it => capitalized(garment_name(it)))
   }
@@ -148,7 +146,8 @@ fn Expected.check(self, tab: BrowserTab) {
   expect has_exactly(tab, ".verdict", if is_over { [verdict] } else { [] })
 
   if @hint == :heard and advise(room.hall, game) is :play(move, _) {
-    expect has_exactly(tab, ".seat.hinted", ["{seat_selector(hall, move.seat())}.hinted"])
+    hinted = seat_selector(mark_at(hall, move.seat()))
+    expect has_exactly(tab, ".seat.hinted", ["{hinted}.hinted"])
   } else if @hint != :asked {
     expect tab.count(css(".hinted")) == 0
   }

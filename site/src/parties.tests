@@ -1,10 +1,7 @@
 import clock { FakeClock }
 import test_tabs { BrowserTab, css, open_blank_tab, open_tab, wait }
 import ./host { host }
-import ./playing {
-  Silence, ask_for, attend, choose, enter, follow_hints, let_in, list_parties, open_party,
-  open_phone, recent, run_out_of_time, whereabouts,
-}
+import ./playing { Silence, ask_for, attend, choose, enter, follow_hints, let_in, list_parties, open_party, open_phone, recent, run_out_of_time, seat_at, whereabouts }
 import ./speaker { Speaker }
 
 with test_tabs, Speaker = Silence {}
@@ -80,7 +77,7 @@ test "no key reaches the game in hand while guests arrive, and it's there if you
 
 test "a round or a hint that's in the air doesn't follow you to a party" {
   tab = open_tab("/")
-  tab.click(css("[data-mark='2']"))
+  tab.click(seat_at("2"))
   tab.press("h")
   attend(tab, tea(2))
   expect whereabouts(tab) == "Tea Party 2: 0 made, par 3"

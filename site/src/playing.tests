@@ -22,10 +22,25 @@ pub fn open_phone() -> BrowserTab {
   tab
 }
 
+pub fn seat_selector(mark: Str) -> Text { "[data-mark='{mark}']" }
+
+// The seat that has this letter or digit in the room's plan.
+pub fn seat_at(mark: Str) -> Text { css(seat_selector(mark)) }
+
+pub fn in_seat(mark: Str, part: Str) -> Text { css("{seat_selector(mark)} {part}") }
+
+pub fn mark_at(hall: Hall, seat: Int) -> Text { "{hall.seats[seat].mark}" }
+
+// Lets a round's garments land, which takes a second at most.
+pub fn let_land() { wait(1100ms) }
+
+// Lets the footman answer.
+pub fn let_answer() { wait(100ms) }
+
 // Clicks a seat, and lets the round play out.
 pub fn choose(tab: BrowserTab, mark: Str) {
-  tab.click(css("[data-mark='{mark}']"))
-  wait(1100ms)
+  tab.click(seat_at(mark))
+  let_land()
 }
 
 pub fn give(tab: BrowserTab, garment: Str, mark: Str) {
@@ -39,7 +54,7 @@ pub fn aim(tab: BrowserTab, hall: Hall, move: Move) -> Text {
     tab.press("{(hall.bag.find(garment) else panic("that isn't in the bag")) + 1}")
   }
 
-  seat = css("[data-mark='{hall.seats[move.seat()].mark}']")
+  seat = seat_at(mark_at(hall, move.seat()))
   tab.hover(css("h1"))
   tab.hover(seat)
   seat
@@ -59,7 +74,7 @@ fn garments_in(tab: BrowserTab, selector: Str, mark: Char) -> List<Worn> {
 
 // What each guest is drawn in, in the order of the plan.
 pub fn drawn(tab: BrowserTab, plan: Hall) -> List<Worn> {
-  plan.seats.flat_map(seat => garments_in(tab, "[data-mark='{seat.mark}']", seat.mark))
+  plan.seats.flat_map(seat => garments_in(tab, seat_selector("{seat.mark}"), seat.mark))
 }
 
 // What's in each guest's bubble, in the order of the alphabet.
@@ -79,10 +94,14 @@ pub fn garment_selector(garment: Garment) -> Text {
 
 pub fn clothes_in(hall: Hall) -> List<Text> {
   hall.seats.flat_map(seat => {
-    Slot.all.filter_map(
-      slot => "[data-mark='{seat.mark}'] {garment_selector((try seat.guest).attire.garment(slot))}"
-    )
+    place = seat_selector("{seat.mark}")
+    Slot.all.filter_map(slot => "{place} {garment_selector((try seat.guest).attire.garment(slot))}")
   })
+}
+
+// Whether the page says that you're in the chair that you have in this hall.
+pub fn shows_your_seat(tab: BrowserTab, hall: Hall) -> Bool {
+  tab.count(css("{seat_selector(mark_at(hall, hall.your_seat))}[aria-label^='You,']")) == 1
 }
 
 pub fn bag(tab: BrowserTab) -> List<Text> { tab.texts(css(".pocket")) }
@@ -92,7 +111,7 @@ pub fn status(tab: BrowserTab) -> Text { tab.texts(css(".remarks")).join("") }
 // The marks of the seats that match a selector, in the order of the alphabet.
 pub fn marks(tab: BrowserTab, selector: Str) -> Text {
   "123ABCDEFGHIJKL".bytes
-    .filter(mark => tab.count(css("[data-mark='{Char(mark)}']{selector}")) > 0)
+    .filter(mark => tab.count(css(seat_selector("{Char(mark)}") + selector)) > 0)
     .utf8_lossy()
 }
 
@@ -122,12 +141,10 @@ pub fn run_out_of_time(tab: BrowserTab, room: Room) {
   other = hall.seats.find_where(it => it.guest is none and it != hall.seats[hall.your_seat])
     else panic("a room has two chairs")
   for move in 0..room.deadline() {
-    tab.click(
-      css("[data-mark='{hall.seats[if move % 2 == 0 { other } else { hall.your_seat }].mark}']")
-    )
+    tab.click(seat_at(mark_at(hall, if move % 2 == 0 { other } else { hall.your_seat })))
   }
 
-  wait(1100ms)
+  let_land()
   expect tab.is_visible("You have been noticed")
 }
 
@@ -154,7 +171,7 @@ pub fn whereabouts(tab: BrowserTab) -> Text {
 // Asks for a hint, and returns what the footman says.
 pub fn ask(tab: BrowserTab) -> Text {
   tab.click("Hint")
-  wait(100ms)
+  let_answer()
   status(tab)
 }
 
@@ -164,7 +181,7 @@ pub fn win_unaided(tab: BrowserTab, room: Room) {
   while game.outcome() == :playing {
     :play(move, _) = advise(room.hall, game) else panic("a room can be won")
     tab.click(aim(tab, game.hall, move))
-    wait(1100ms)
+    let_land()
     expect game.play(move)
   }
 }
@@ -172,7 +189,7 @@ pub fn win_unaided(tab: BrowserTab, room: Room) {
 pub fn follow_hints(tab: BrowserTab, moves: Int) {
   for _ in 0..moves {
     tab.click("Hint")
-    wait(100ms)
+    let_answer()
     if tab.count(css(".pocket.hinted")) > 0 { tab.click(css(".pocket:nth-child(1 of .hinted)")) }
     choose(tab, marks(tab, ".hinted"))
   }

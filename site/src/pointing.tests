@@ -1,21 +1,17 @@
 import random
-import test_tabs { BrowserTab, css, open_tab, wait }
+import test_tabs { BrowserTab, css, open_tab }
 import ./game { Game }
 import ./hall { Move }
 import ./palace { rooms }
-import ./playing {
-  Silence, bag, bubbles, clothes_in, countdown, drawn, has_exactly, marks, open_phone, status,
-}
+import ./playing { Silence, bag, bubbles, clothes_in, countdown, drawn, has_exactly, in_seat, let_land, mark_at, marks, open_phone, seat_at, shows_your_seat, status }
 import ./speaker { Speaker }
 import ./wording { garment_name }
 
 with test_tabs, Speaker = Silence {}
 
-fn seat(mark: Str) -> Text { css("[data-mark='{mark}']") }
-
 // Taps the seats that have these marks, one straight after another.
 fn tap_seats(tab: BrowserTab, seats: Str) {
-  for mark in seats.chars { tab.tap(seat("{mark}")) }
+  for mark in seats.chars { tab.tap(seat_at("{mark}")) }
 }
 
 // The mark of the seat that says "Tap again", if one does.
@@ -33,12 +29,12 @@ test "a first tap previews a trade, and a second makes it" {
   tap_seats(tab, "D")
   expect made(tab) == "0 made" and marked(tab) == "D"
   expect marks(tab, "[aria-label$='. Tap again']") == "D"
-  expect tab.bounding_box(css(".tap-again")).overlaps(tab.bounding_box(css("[data-mark=D] .rug")))
+  expect tab.bounding_box(css(".tap-again")).overlaps(tab.bounding_box(in_seat("D", ".rug")))
   expect bubbles(tab).map(it => "{it.mark} {garment_name(it.garment)}")
     == ["A nightcap", "C nightcap"]
 
   tap_seats(tab, "D")
-  wait(1100ms)
+  let_land()
   expect made(tab) == "1 made" and marked(tab) == ""
   expect tab.texts(css(".tally .count"))[0] == "3 of 5" and bag(tab)[0] == "Top hat"
 }
@@ -67,7 +63,7 @@ test "a first tap shows all that a mouse does" {
   phone.tap("Slippers")
   tap_seats(phone, mark)
   desktop.click("Slippers")
-  desktop.hover(seat(mark))
+  desktop.hover(seat_at(mark))
   expect drawn(phone, rooms[0].hall) == drawn(desktop, rooms[0].hall)
   expect bubbles(phone) == bubbles(desktop)
   expect phone.texts(css(".inspector")) == desktop.texts(css(".inspector"))
@@ -85,7 +81,7 @@ test "quick pairs of taps all count while garments are flying" {
   }
 
   tap_seats(tab, "22")
-  wait(1100ms)
+  let_land()
   expect tab.texts(css(".result")) == ["You took 4 moves and no hints, and par is 4."]
 }
 
@@ -104,7 +100,7 @@ test "a garment, Undo, Restart and Hint each end a preview, by a tap or by their
   tab = open_phone()
   tab.tap("Slippers")
   tap_seats(tab, "DD")
-  wait(1100ms)
+  let_land()
   tab.tap("Pajamas")
   tap_seats(tab, "2")
   expect marked(tab) == "2" and tab.count(css(".overlay .ghost")) == 1
@@ -119,16 +115,16 @@ test "a mouse and the keyboard move at once on a touch screen, even where a fing
   tab = open_phone()
   tab.tap("Nightcap")
   tap_seats(tab, "D2")
-  tab.click(seat("D"))
+  tab.click(seat_at("D"))
   expect made(tab) == "1 made" and marked(tab) == ""
-  tab.press_in(seat("2"), "enter")
+  tab.press_in(seat_at("2"), "enter")
   expect made(tab) == "2 made"
 }
 
 test "a mouse that points elsewhere takes the preview away, and its mark too" {
   tab = open_phone()
   tap_seats(tab, "2")
-  tab.hover(seat("B"))
+  tab.hover(seat_at("B"))
   expect marked(tab) == "" and tab.texts(css(".inspector h3")) == ["The Baroness"]
   tap_seats(tab, "2")
   expect made(tab) == "0 made" and marked(tab) == "2"
@@ -137,15 +133,15 @@ test "a mouse that points elsewhere takes the preview away, and its mark too" {
 test "a preview keeps its mark when you come back from another app" {
   tab = open_phone()
   tap_seats(tab, "2")
-  for event in ["blur", "focus"] { tab.fire_event(seat("2"), event) }
+  for event in ["blur", "focus"] { tab.fire_event(seat_at("2"), event) }
   expect marked(tab) == "2" and tab.count(css(".overlay .ghost")) == 1
 }
 
 test "a click that doesn't say it's a finger's is a tap if a finger pressed" {
   tab = open_phone()
-  tab.finger_down(seat("2"), 20.0, 20.0)
+  tab.finger_down(seat_at("2"), 20.0, 20.0)
   tab.cancel_touch()
-  tab.fire_event(seat("2"), "click")
+  tab.fire_event(seat_at("2"), "click")
   expect made(tab) == "0 made" and marked(tab) == "2"
 }
 
@@ -194,7 +190,7 @@ test "in a long run of taps, only a second tap makes a move, and it's the one th
     match rng.below(12) {
       0..=6 => {
         if rng.below(2) == 0 { at = rng.below(before.hall.seats.size) }
-        tap_seats(tab, "{before.hall.seats[at].mark}")
+        tap_seats(tab, mark_at(before.hall, at))
         expected.tap(at)
         if expected.game().hall.bag != before.hall.bag { trades += 1 }
       }
@@ -218,16 +214,14 @@ test "in a long run of taps, only a second tap makes a move, and it's the one th
     // Half of the steps come while garments may be flying.
     (game, first_tap) = (expected.game(), expected.first_tap)
     expect made(tab) == "{game.moves.size} made"
-    expect marked(tab) == (first_tap.map(it => "{game.hall.seats[it].mark}") else "")
+    expect marked(tab) == (first_tap.map(it => mark_at(game.hall, it)) else "")
     if rng.below(2) == 0 { continue }
-    wait(1100ms)
+    let_land()
     shown = first_tap.map(it => game.hall.after_move(expected.offered(it) else panic("no move")))
     expect has_exactly(tab, ".seat .worn", clothes_in(shown else game.hall))
     expect tab.count(css(".overlay .ghost"))
       == Int(shown is some(hall) and hall.your_seat != game.hall.your_seat)
-    expect tab.count(
-      css("[data-mark='{game.hall.seats[game.hall.your_seat].mark}'][aria-label^='You,']")
-    ) == 1
+    expect shows_your_seat(tab, game.hall)
   }
 
   expect trades >= 3

@@ -1,10 +1,7 @@
-import test_tabs { BrowserTab, css, open_blank_tab, open_tab, wait }
+import test_tabs { BrowserTab, css, open_blank_tab, open_tab }
 import ./host { host }
 import ./party { Party }
-import ./playing {
-  Silence, ask, attend, choose, countdown, dress_the_duke, enter, fidget, follow_hints, give,
-  let_in, list_parties, win_unaided,
-}
+import ./playing { Silence, ask, attend, countdown, dress_the_duke, enter, fidget, follow_hints, give, let_in, list_parties, win_unaided }
 import ./palace { rooms }
 import ./speaker { Speaker }
 

@@ -1,5 +1,5 @@
-import test_tabs { BrowserTab, css, open_tab, wait }
-import ./playing { Silence, bag, countdown, open_phone }
+import test_tabs { BrowserTab, open_tab }
+import ./playing { Silence, bag, countdown, let_land, open_phone, seat_at }
 import ./speaker { Speaker }
 
 with test_tabs, Speaker = Silence {}
@@ -9,7 +9,7 @@ const heights = [0.2, 0.38, 0.6, 0.79, 0.92]
 
 // A seat, and the point that's so far down it, just left of its middle.
 fn point_on(tab: BrowserTab, mark: Str, height: F64) -> (Text, F64, F64) {
-  seat = css("[data-mark='{mark}']")
+  seat = seat_at(mark)
   box = tab.bounding_box(seat)
   (seat, box.width * 0.42, box.height * height)
 }
@@ -38,11 +38,11 @@ test "a room can be won by tapping, whichever part of the seats is tapped" {
     tab.tap(garment)
     tap_twice(tab, "D", height)
     expect countdown(tab)[1] == "{made + 1} made, par 4"
-    wait(1100ms)
+    let_land()
   }
 
   tap_twice(tab, "2", height)
-  wait(1100ms)
+  let_land()
   expect tab.is_visible("Next room")
 }
 
@@ -51,14 +51,14 @@ test "a click on any part of a guest counts, even if they change clothes in the 
   (height, landing) = (each(heights), each(0..3))
   tab = open_tab("/")
   tab.press("{landing + 1}")
-  tab.click(css("[data-mark=D]"))
+  tab.click(seat_at("D"))
 
   // The Archbishop is about to copy the Duke, and is offered the next thing in the bag.
   tab.press("{(landing + 1) % 3 + 1}")
   (seat, x, y) = point_on(tab, "A", height)
   tab.point_at(seat, x, y)
   tab.pointer_down()
-  wait(1100ms)
+  let_land()
   tab.pointer_up()
   expect countdown(tab)[1] == "2 made, par 4"
 }

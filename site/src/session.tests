@@ -1,5 +1,5 @@
-import test_tabs { css, open_tab, wait }
-import ./playing { Silence, bag, choose, converts, countdown, give, marks, status }
+import test_tabs { css, open_tab }
+import ./playing { Silence, bag, choose, converts, countdown, give, let_land, marks, seat_at, status }
 import ./speaker { Speaker }
 
 with test_tabs, Speaker = Silence {}
@@ -58,16 +58,16 @@ test "a guest won't trade for what they're already wearing" {
 
 test "a double click on a chair is one move" {
   tab = open_tab("/")
-  tab.double_click(css("[data-mark='2']"))
-  expect tab.attribute(css("[data-mark='2']"), "aria-label") == "You, in chair 2"
+  tab.double_click(seat_at("2"))
+  expect tab.attribute(seat_at("2"), "aria-label") == "You, in chair 2"
   expect countdown(tab)[1] == "1 made, par 4"
 }
 
 test "the keyboard can make a move" {
   tab = open_tab("/")
   tab.press_in("Nightcap", "enter")
-  tab.press_in(css("[data-mark=D]"), "space")
-  wait(1100ms)
+  tab.press_in(seat_at("D"), "space")
+  let_land()
   expect converts(tab, :hat) == "ACD"
 }
 

@@ -1,6 +1,6 @@
-import test_tabs { BrowserTab, css, open_tab, wait }
+import test_tabs { BrowserTab, open_tab, wait }
 import ./game { Outcome }
-import ./playing { Silence, dress_the_duke, enter, fidget, give }
+import ./playing { Silence, dress_the_duke, enter, fidget, give, seat_at }
 
 test "a trade and each copy ring a note, unless the sound is off"
     with test_tabs, Speaker = Silence {} {
@@ -18,7 +18,7 @@ test "a win that's undone in midair plays no lullaby" with test_tabs, Speaker = 
   tab = open_tab("/")
   for garment in ["Nightcap", "Pajamas", "Slippers"] { give(tab, garment, "D") }
   earlier = Speaker.ring.calls.size
-  tab.click(css("[data-mark='2']"))
+  tab.click(seat_at("2"))
   tab.click("Undo")
   wait(5s)
   expect Speaker.ring.calls.size - earlier == 1
@@ -33,7 +33,7 @@ fn lead_up_to(tab: BrowserTab, outcome: Outcome) -> Text {
   }
 
   wait(5s)
-  css(if outcome == :playing { "[data-mark=D]" } else { "[data-mark='2']" })
+  seat_at(if outcome == :playing { "D" } else { "2" })
 }
 
 // How many notes each kind of move has played after so long. Each has ended by five seconds.

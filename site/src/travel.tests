@@ -1,10 +1,7 @@
 import test_tabs { css, open_tab, wait }
 import ./host { host }
 import ./party { Kind, Party }
-import ./playing {
-  Silence, ask, ask_for, attend, bag, clothes_in, enter, follow_hints, give, has_exactly, let_in,
-  open_party, recent, status, whereabouts,
-}
+import ./playing { Silence, ask, ask_for, attend, bag, clothes_in, enter, follow_hints, give, has_exactly, let_in, open_party, recent, seat_at, status, whereabouts }
 import ./speaker { Speaker }
 import ./wording { capitalized, garment_name, seat_label }
 
@@ -24,7 +21,7 @@ test "a link says that the guests are arriving, and then shows the party that `h
   expect has_exactly(tab, ".seat .worn", clothes_in(room.hall))
   expect bag(tab) == room.hall.bag.map(it => capitalized(garment_name(it)))
   for i, seat in room.hall.seats {
-    expect tab.attribute(css("[data-mark='{seat.mark}']"), "aria-label") == seat_label(room.hall, i)
+    expect tab.attribute(seat_at("{seat.mark}"), "aria-label") == seat_label(room.hall, i)
   }
 }
 
