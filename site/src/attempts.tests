@@ -1,6 +1,8 @@
 import test_tabs { BrowserTab, css, open_tab }
 import ./palace { rooms }
-import ./playing { Silence, ask, bag, countdown, dress_the_duke, enter, fidget, give, marks }
+import ./playing {
+  Silence, ask, bag, countdown, dress_the_duke, enter, fidget, give, marks, scores,
+}
 import ./solver { legal_moves }
 import ./speaker { Speaker }
 
@@ -39,8 +41,7 @@ test "a score counts only the game in play, and a restart's own moves are undone
   expect countdown(tab) == ["The monarch arrives in 5 moves", "2 made, par 4"]
   expect marks(tab, "[aria-label^='You,']") == "1"
   expect tab.stored(:local, "progress") == saved
-  tab.click("Room 1 of 12")
-  expect tab.texts(css(".room small"))[0] == "Par 4, your best 4"
+  expect scores(tab)[1] == "Par 4, your best 4"
 }
 
 test "a change of room or a reload leaves no restart to undo" {

@@ -1,4 +1,5 @@
 import test_tabs { BrowserTab, css, open_tab }
+import ./helpers { tea }
 import ./party { Party }
 import ./playing { Silence, attend, bag, enter, follow_hints, let_in, whereabouts }
 import ./speaker { Speaker }
@@ -32,6 +33,6 @@ test "a copied link gives another player the party that you began with" {
   other.reload()
   expect whereabouts(other) == "The Library: 0 made, par 4" and other.address() == "/"
 
-  attend(tab, Party { kind: :tea, number: 5 })
+  attend(tab, tea(5))
   expect tab.texts(css(".tip")) == ["Copy link"]
 }

@@ -1,17 +1,11 @@
 import random
 import test_tabs { BrowserTab, css, open_tab }
-import ./playing { Silence, bag, choose, countdown, dress_the_duke, enter, fidget, give }
+import ./playing {
+  Silence, bag, choose, countdown, dress_the_duke, enter, fidget, give, open_directory, scores,
+}
 import ./speaker { Speaker }
 
 with test_tabs, Speaker = Silence {}
-
-// The total of crowns, and then what's said of the first two rooms.
-fn scores(tab: BrowserTab) -> List<Text> {
-  tab.click(css("header button", showing: "Room"))
-  found = tab.texts(css(".total, .room:nth-of-type(-n + 2) small"))
-  tab.click("Close")
-  found
-}
 
 fn win_the_staircase(tab: BrowserTab) {
   give(tab, "Pajamas", "B")
@@ -27,8 +21,8 @@ test "a win leads to the next room, and a reload comes back to it" {
   expect tab.texts(css("h2")) == ["The Grand Staircase"] and bag(tab) == ["Pajamas"]
   tab.reload()
   expect tab.is_visible("Room 2 of 12") and countdown(tab)[1] == "0 made, par 3"
-  expect scores(tab) == ["3 of 36 crowns", "Par 4, your best 4", "Par 3"]
-  tab.click("Room 2 of 12")
+  expect scores(tab) == ["3 of 36 crowns", "Par 4, your best 4", "Par 3", "1. The Cloakroom"]
+  open_directory(tab)
   expect tab.count(css(".room:first-child .missed")) == 0 and tab.count(css(".room .missed")) == 33
 }
 
@@ -51,7 +45,7 @@ test "two tabs keep their own games, and pool their crowns" {
   win_the_staircase(second)
   for garment in ["Pajamas", "Slippers"] { give(first, garment, "D") }
   choose(first, "2")
-  expect scores(first) == ["6 of 36 crowns", "Par 4, your best 4", "Par 3, your best 3"]
+  expect scores(first)[..3] == ["6 of 36 crowns", "Par 4, your best 4", "Par 3, your best 3"]
   expect scores(second) == scores(first)
 }
 

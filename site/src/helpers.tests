@@ -1,9 +1,12 @@
 import ./garments { Garment, Slot }
 import ./hall { Hall, Move }
+import ./party { Party, PartyNumber }
 import ./plan { invite, lay_out, seat_marked }
 
 pub const nightcap = Garment { slot: :hat, style: :bedtime }
 pub const coronet = Garment { slot: :hat, style: :noble }
+
+pub fn tea(number: PartyNumber) -> Party { Party { kind: :tea, number } }
 
 // One style's initial for each guest, in the order of the plan.
 pub fn initials(hall: Hall, slot: Slot) -> Text {

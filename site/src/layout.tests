@@ -5,7 +5,10 @@ import ./hall { Hall }
 import ./host { host }
 import ./palace { rooms }
 import ./party { Kind, Party }
-import ./playing { Silence, attend, choose, countdown, dress_the_duke, enter, follow_hints, in_seat, let_answer, let_in, marks, open_phone, run_out_of_time, seat_at, win_unaided }
+import ./playing {
+  Silence, attend, choose, countdown, dress_the_duke, enter, follow_hints, in_seat, let_answer,
+  let_in, marks, open_directory, open_phone, run_out_of_time, seat_at, win_unaided,
+}
 import ./progress { Progress }
 import ./room { Room }
 import ./speaker { Speaker }
@@ -357,7 +360,7 @@ test "the lists fit as well with every mark as with none" {
   tab = if is_phone { open_phone() } else { open_tab("/") }
   tab.resize(size.0, size.1)
   tab.store(:local, "progress", all_marked())
-  tab.click("Room 1 of 12")
+  open_directory(tab)
   tab.click(wing)
   expect tab.count(css("{shown} .unaided")) == count
   expect_in_view(tab, shown, size, frames: "dialog, .wing")

@@ -6,7 +6,10 @@ import ./advice { advise }
 import ./game { Game, Outcome }
 import ./hall { Hall, Move }
 import ./palace { rooms }
-import ./playing { Silence, aim, bag, clothes_in, enter, garment_selector, has_exactly, mark_at, seat_at, seat_selector, shows_your_seat }
+import ./playing {
+  Silence, aim, bag, clothes_in, enter, garment_selector, has_exactly, mark_at, open_directory,
+  seat_at, seat_selector, shows_your_seat,
+}
 import ./solver { Solver, legal_moves }
 import ./speaker { Speaker }
 import ./turn { Turn, imitations_in, turn_of }
@@ -162,7 +165,7 @@ fn Expected.follow(edit self, tab: BrowserTab, steps: [Step]) {
 
   for _ in 0..3 { @take_step(tab, :pause) }
   @check(tab)
-  tab.click(css("header button", showing: "Room"))
+  open_directory(tab)
   expect tab.texts(css(".room small")) == List.filled_by(rooms.size, room => {
     "Par {rooms[room].par}{@best.get(room).map(best => ", your best {best}") else ""}"
   })

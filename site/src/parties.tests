@@ -1,12 +1,14 @@
 import clock { FakeClock }
 import test_tabs { BrowserTab, css, open_blank_tab, open_tab, wait }
+import ./helpers { tea }
 import ./host { host }
-import ./playing { Silence, ask_for, attend, choose, enter, follow_hints, let_in, list_parties, open_party, open_phone, recent, run_out_of_time, seat_at, whereabouts }
+import ./playing {
+  Silence, ask_for, attend, choose, enter, follow_hints, let_in, list_parties, open_party,
+  open_phone, recent, run_out_of_time, seat_at, whereabouts,
+}
 import ./speaker { Speaker }
 
 with test_tabs, Speaker = Silence {}
-
-fn tea(number: Int) -> Party { Party { kind: :tea, number } }
 
 // It's 23:59 on 8 January 2027 in New York, and the 9th in UTC.
 const before_midnight = 1_799_470_740_000

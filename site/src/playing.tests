@@ -148,9 +148,25 @@ pub fn run_out_of_time(tab: BrowserTab, room: Room) {
   expect tab.is_visible("You have been noticed")
 }
 
-pub fn enter(tab: BrowserTab, room: Int) {
-  tab.click(css("header button", showing: "Room"))
+// This opens at the rooms if you're in one, and otherwise at the parties.
+pub fn open_directory(tab: BrowserTab) { tab.click(css("header button", showing: "Room")) }
+
+pub fn list_rooms(tab: BrowserTab) {
+  open_directory(tab)
   if tab.count(css(".room")) == 0 { tab.click("Rooms") }
+}
+
+// The total of crowns, what's said of the first two rooms, and then each room that's marked.
+pub fn scores(tab: BrowserTab) -> List<Text> {
+  list_rooms(tab)
+  found = tab.texts(css(".total, .room:nth-of-type(-n + 2) small"))
+    + tab.texts(css(".room:has(.unaided) strong"))
+  tab.click("Close")
+  found
+}
+
+pub fn enter(tab: BrowserTab, room: Int) {
+  list_rooms(tab)
   tab.click(css(".room:nth-of-type({room})"))
 }
 
@@ -196,7 +212,7 @@ pub fn follow_hints(tab: BrowserTab, moves: Int) {
 }
 
 pub fn list_parties(tab: BrowserTab) {
-  tab.click(css("header button", showing: "Room"))
+  open_directory(tab)
   tab.click(css("[role=tab]", text: "Parties"))
 }
 

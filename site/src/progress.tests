@@ -1,6 +1,5 @@
 import json
-
-fn tea(number: PartyNumber) -> Party { Party { kind: :tea, number } }
+import ./helpers { tea }
 
 test "the recent parties are the last five different ones, newest first" {
   var progress = Progress()

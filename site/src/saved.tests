@@ -1,6 +1,6 @@
 // Progress that was saved by an earlier version of the page, or has been damaged since.
-import test_tabs { BrowserTab, css, open_blank_tab, open_tab }
-import ./playing { Silence, dress_the_duke, let_in, recent, whereabouts }
+import test_tabs { BrowserTab, open_blank_tab, open_tab }
+import ./playing { Silence, dress_the_duke, enter, let_in, recent, scores, whereabouts }
 import ./speaker { Speaker }
 
 with test_tabs, Speaker = Silence {}
@@ -16,13 +16,10 @@ test "damaged progress gives no scores and no message, and its text is kept" {
   damaged = `{"fewest_moves":{"The Cloakroom":4.5,"The Grand Staircase":3}}`
   tab = open_with(damaged)
   expect tab.screen() == open_tab("/", browser: "newcomer").screen()
-  tab.click("Room 1 of 12")
-  expect tab.texts(css(".total")) == ["0 of 36 crowns"]
-  tab.click("Close")
+  expect scores(tab) == ["0 of 36 crowns", "Par 4", "Par 3"]
   dress_the_duke(tab)
   tab.reload()
-  tab.click("Room 1 of 12")
-  expect tab.texts(css(".total, .room:nth-of-type(2) small")) == ["3 of 36 crowns", "Par 3"]
+  expect scores(tab) == ["3 of 36 crowns", "Par 4, your best 4", "Par 3", "1. The Cloakroom"]
   expect tab.stored(:local, "progress.unread") == damaged
 }
 
@@ -33,11 +30,9 @@ test "every part of saved progress is read, and written back, under the name tha
   expect whereabouts(tab) == "Reception 17: 0 made, par 6"
   expect tab.address() == "/?party=reception-17"
   expect recent(tab) == ["Reception 17", "Tea Party 2"]
-  tab.click("Rooms & parties")
-  tab.click("Rooms")
-  expect tab.texts(css(".total, .room:has(.unaided) strong"))
-    == ["5 of 36 crowns", "1. The Cloakroom"]
-  tab.click(css(".room:nth-of-type(6)"))
+  expect scores(tab)
+    == ["5 of 36 crowns", "Par 4, your best 4", "Par 3, your best 4", "1. The Cloakroom"]
+  enter(tab, 6)
   expect tab.stored(:local, "progress") == text.replace("Reception 17", "The Library")
   expect tab.stored(:session, "room") == `"The Library"`
 }

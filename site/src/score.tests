@@ -1,23 +1,16 @@
 import test_tabs { BrowserTab, css, open_blank_tab, open_tab }
+import ./helpers { tea }
 import ./host { host }
-import ./party { Party }
-import ./playing { Silence, ask, attend, countdown, dress_the_duke, enter, fidget, follow_hints, give, let_in, list_parties, win_unaided }
 import ./palace { rooms }
+import ./playing {
+  Silence, ask, attend, countdown, dress_the_duke, enter, fidget, follow_hints, give, let_in,
+  list_parties, open_directory, scores, win_unaided,
+}
 import ./speaker { Speaker }
 
 with test_tabs, Speaker = Silence {}
 
-// The total of crowns, what's said of the Cloakroom, and then each room that's marked.
-fn scores(tab: BrowserTab) -> List<Text> {
-  tab.click(css("header button", showing: "Room"))
-  tab.click("Rooms")
-  found =
-    tab.texts(css(".total, .room:first-child small")) + tab.texts(css(".room:has(.unaided) strong"))
-  tab.click("Close")
-  found
-}
-
-const unmarked: List<Text> = ["3 of 36 crowns", "Par 4, your best 4"]
+const unmarked: List<Text> = ["3 of 36 crowns", "Par 4, your best 4", "Par 3"]
 const marked: List<Text> = unmarked + ["1. The Cloakroom"]
 
 // A win's crowns, any mark, and its sentence.
@@ -33,7 +26,7 @@ test "a win in par with no hints marks that room alone, and a reload keeps the m
     == ["3 of 3 crowns", "Unaided", "You took 4 moves and no hints, and par is 4."]
   tab.reload()
   expect scores(tab) == marked
-  tab.click("Room 1 of 12")
+  open_directory(tab)
   expect tab.texts(css(".room .unaided")) == ["Unaided"]
 }
 
@@ -106,7 +99,7 @@ fn marked_in(tab: BrowserTab, list: Str) -> List<Text> {
 
 test "a party is marked in Recent once it's won without asking, and no room is" {
   tab = open_tab("/")
-  attend(tab, Party { kind: :tea, number: 17 })
+  attend(tab, tea(17))
   follow_hints(tab, 4)
   expect marked_in(tab, ".recent").is_empty()
   list_parties(tab)
@@ -114,14 +107,14 @@ test "a party is marked in Recent once it's won without asking, and no room is" 
   tab.reload()
   let_in()
   expect countdown(tab)[1] == "0 made, par 4"
-  win_unaided(tab, host(Party { kind: :tea, number: 17 }))
+  win_unaided(tab, host(tea(17)))
   expect marked_in(tab, ".recent") == ["Tea Party 17"]
-  expect scores(tab) == ["0 of 36 crowns", "Par 4"]
+  expect scores(tab) == ["0 of 36 crowns", "Par 4", "Par 3"]
 }
 
 test "one of today's parties is marked there too" {
   tab = open_tab("/")
-  party = Party { kind: :tea, number: 270301 }
+  party = tea(270301)
   attend(tab, party)
   win_unaided(tab, host(party))
   expect marked_in(tab, ".today") == ["Tea Party 270301"]
@@ -136,6 +129,6 @@ test "tabs that play at once share their marks, and not their hints" {
   expect scores(second) == marked
   win_unaided(third, rooms[1])
   for tab in [first, second, third] {
-    expect scores(tab)[2..] == ["1. The Cloakroom", "2. The Grand Staircase"]
+    expect scores(tab)[3..] == ["1. The Cloakroom", "2. The Grand Staircase"]
   }
 }

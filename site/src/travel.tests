@@ -1,7 +1,11 @@
 import test_tabs { css, open_tab, wait }
+import ./helpers { tea }
 import ./host { host }
 import ./party { Kind, Party }
-import ./playing { Silence, ask, ask_for, attend, bag, clothes_in, enter, follow_hints, give, has_exactly, let_in, open_party, recent, seat_at, status, whereabouts }
+import ./playing {
+  Silence, ask, ask_for, attend, bag, clothes_in, enter, follow_hints, give, has_exactly, let_in,
+  open_party, recent, seat_at, status, whereabouts,
+}
 import ./speaker { Speaker }
 import ./wording { capitalized, garment_name, seat_label }
 
@@ -79,7 +83,7 @@ test "a room that's chosen while a reload waits for its guests is entered, even 
 
 test "a reload while guests arrive keeps their party, and doesn't reorder Recent" {
   tab = open_party("tea-17")
-  attend(tab, Party { kind: :tea, number: 18 })
+  attend(tab, tea(18))
   ask_for(tab, :tea, "17")
   expect tab.is_visible("The guests are arriving…")
   expect recent(tab) == ["Tea Party 18", "Tea Party 17"]

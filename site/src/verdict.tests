@@ -1,5 +1,7 @@
 import test_tabs { css, open_tab }
-import ./playing { Silence, choose, countdown, dress_the_duke, enter, fidget, follow_hints, give }
+import ./playing {
+  Silence, choose, countdown, dress_the_duke, enter, fidget, follow_hints, give, scores,
+}
 import ./speaker { Speaker }
 
 with test_tabs, Speaker = Silence {}
@@ -78,6 +80,5 @@ test "the monarch has other words for a win of two crowns, and for a win of one"
   dress_the_duke(tab)
   expect tab.attribute(css(".verdict .crowns"), "aria-label") == "1 of 3 crowns"
   expect tab.texts(css(".quote")) == ["“We could have sworn we saw a tailcoat. No matter.”"]
-  tab.click("Room 1 of 12")
-  expect tab.texts(css(".total")) == ["3 of 36 crowns"]
+  expect scores(tab)[0] == "3 of 36 crowns"
 }
