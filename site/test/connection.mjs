@@ -24,17 +24,12 @@ async function askForHint(tab) {
   await tab.expectText(".remarks", /You can win in/);
 }
 
-async function attend(tab, kind, number) {
-  await tab.askFor(kind, number);
-  await tab.expectText(".introduction h2", new RegExp(` ${number}$`));
-}
-
 // These leave the page with no worker, with one that's idle, and with one that was ended at work.
 const pasts = {
   "at first": async () => {},
   "after a hint": async (tab) => {
     await askForHint(tab);
-    await tab.click("[data-mark='2']");
+    await tab.choose("2");
   },
   "after a Ball was given up": async (tab) => {
     await tab.askFor("ball", "732245");
@@ -45,10 +40,10 @@ const pasts = {
 
 const requests = {
   "a hint": askForHint,
-  "a party": (tab) => attend(tab, "tea", "17"),
+  "a party": (tab) => tab.attend("tea", "17"),
   "a party while the footman thinks": async (tab) => {
     await tab.click(hint);
-    await attend(tab, "reception", "42");
+    await tab.attend("reception", "42");
   },
 };
 
@@ -89,7 +84,7 @@ await withSite(async (server, openTab) => {
     new PerformanceObserver((list) => pauses.push(...list.getEntries())).observe({ type: "longtask" });
   });
   const start = Date.now();
-  await attend(tab, "ball", "732245");
+  await tab.attend("ball", "732245");
   const time = Date.now() - start;
   await sleep(100);
   assert.ok((await tab.run(() => Math.max(0, ...pauses.map((it) => it.duration)))) < time / 4);

@@ -97,7 +97,7 @@ await withSite(async (_server, openTab) => {
       await tab.expectText(".remarks", /Give the Duke the nightcap/);
     });
     if (hinted !== "Nightcap") faults.push(`${scheme}: a hint marks [${hinted}]`);
-    const picked = await findChangedGarments(tab, () => tab.click(".pocket:nth-of-type(3)"));
+    const picked = await findChangedGarments(tab, () => tab.pick(3));
     if (picked !== "Slippers") faults.push(`${scheme}: picking the slippers marks [${picked}]`);
 
     for await (const screen of screens(tab)) {

@@ -8,7 +8,7 @@ async function look(tab) {
   const [place] = await tab.texts("main h2");
   await tab.listParties();
   const recent = await tab.texts(".recent strong");
-  await tab.click("dialog header button");
+  await tab.closeList();
   return { place, query: await tab.run(() => location.search), recent };
 }
 
@@ -20,10 +20,7 @@ async function expectReloadToChangeNothing(tab) {
 
 const steps = {
   room: (tab, number) => tab.enter(number),
-  party: async (tab, number) => {
-    await tab.askFor("tea", `${number}`);
-    await tab.expectText(".introduction h2", new RegExp(`^Tea Party ${number}$`));
-  },
+  party: (tab, number) => tab.attend("tea", `${number}`),
   link: (tab, number) => tab.visit(`/?party=tea-${number}`),
   plain: (tab, number) => tab.visit(number % 2 ? "/" : "/?party=picnic"),
   back: (tab) => tab.go(-1),

@@ -18,30 +18,23 @@ await withSite(async (server, openTab) => {
 
   await tab.click(hint);
   await tab.expectText(".remarks", /Give the Duke the nightcap\. You can win in 4 moves\./);
-  for (const chair of "21212") await tab.click(`[data-mark="${chair}"]`);
+  for (const chair of "21212") await tab.choose(chair);
   await tab.click(hint);
   await tab.expectText(".remarks", /It can't be done from here\. Undo 3 moves\./);
   await tab.click(undo);
   await tab.expectText(".countdown", /4 made/);
   await tab.click(restart);
 
-  for (const pocket of "123") {
-    await tab.click(`.pocket:nth-of-type(${pocket})`);
-    await tab.click("[data-mark=D]");
-  }
-  await tab.click("[data-mark='2']");
+  await tab.dressTheDuke();
   await tab.expectText(".result", /You took 4 moves and no hints/);
   await tab.click(".verdict .primary");
   await tab.expectText("h2", /The Grand Staircase/);
-  await tab.click("header button");
+  await tab.listRooms();
   await tab.expectText(".total", /^3 of 36 crowns/);
+  await tab.closeList();
 
-  await tab.click("[role=tab]:last-child");
-  await tab.fill("dialog select", "reception");
-  await tab.fill("dialog input", "42");
-  await tab.click("dialog .primary");
-  await tab.expectText(".introduction h2", /Reception 42/);
-  await tab.click("[data-mark='2']");
+  await tab.attend("reception", "42");
+  await tab.choose("2");
   await tab.click(restart);
   await tab.expectText(".countdown", /0 made/);
   await tab.click(undo);
@@ -66,5 +59,5 @@ await withSite(async (server, openTab) => {
   assert.deepEqual(await tab.texts(".address"), [`${server.origin}/?party=reception-42`]);
 
   await tab.click(".verdict .primary");
-  await tab.expectText(".introduction h2", /^Reception (?!42$)/);
+  await tab.expectParty(/^Reception (?!42$)/);
 });

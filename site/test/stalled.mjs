@@ -45,27 +45,20 @@ await withSite(async (server, openTab) => {
   // A hint that a move cuts short never counts, however late the server answers.
   tab = await openAndStall();
   await tab.click(hint);
-  await tab.click(".pocket:nth-of-type(1)");
+  await tab.pick(1);
   await tab.expectText(".remarks", /The footman is thinking/);
-  await tab.click("[data-mark=D]");
+  await tab.choose("D");
   await sleep(2000);
   await recover();
   assert.equal(await whereabouts(tab), "The Cloakroom: 1 made, par 4");
-  for (const pocket of "23") {
-    await tab.click(`.pocket:nth-of-type(${pocket})`);
-    await tab.click("[data-mark=D]");
-  }
-  await tab.click("[data-mark='2']");
+  await tab.dressTheDuke([2, 3]);
   await tab.expectText(".result", /^You took 4 moves and no hints, and par is 4\.$/);
   assert.deepEqual(await tab.texts(".verdict .unaided"), ["Unaided"]);
 
   // A party comes, and the late answer doesn't begin it again.
   tab = await openAndStall();
-  await expectWithin(3000, async () => {
-    await tab.askFor("tea", "17");
-    await tab.expectText(".introduction h2", /Tea Party 17/);
-  });
-  await tab.click("[data-mark='2']");
+  await expectWithin(3000, () => tab.attend("tea", "17"));
+  await tab.choose("2");
   await recover();
   assert.equal(await whereabouts(tab), "Tea Party 17: 1 made, par 4");
 

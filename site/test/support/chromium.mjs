@@ -63,6 +63,8 @@ function connect(chromium) {
     });
 }
 
+const titles = { tea: "Tea Party", reception: "Reception", ball: "Ball" };
+
 class Tab {
   constructor(send, origin) {
     this.send = send;
@@ -151,9 +153,36 @@ class Tab {
     await this.run(fill, selector, value);
   }
 
-  async enter(room) {
+  // Clicks the seat that has this letter or digit in the room's plan.
+  async choose(mark) {
+    await this.click(`[data-mark="${mark}"]`);
+  }
+
+  // Picks the garment that has this place in the bag, counting from 1.
+  async pick(pocket) {
+    await this.click(`.pocket:nth-of-type(${pocket})`);
+  }
+
+  // Wins the Cloakroom in par. `pockets` has the spares that the Duke hasn't been given yet.
+  async dressTheDuke(pockets = [1, 2, 3]) {
+    for (const pocket of pockets) {
+      await this.pick(pocket);
+      await this.choose("D");
+    }
+    await this.choose("2");
+  }
+
+  async listRooms() {
     await this.click("header button");
     await this.click("[role=tab]:first-child");
+  }
+
+  async closeList() {
+    await this.click("dialog header button");
+  }
+
+  async enter(room) {
+    await this.listRooms();
     await this.click(`.room:nth-of-type(${room})`);
   }
 
@@ -167,6 +196,16 @@ class Tab {
     await this.fill("dialog select", kind);
     await this.fill("dialog input", number);
     await this.click("dialog .primary");
+  }
+
+  // Waits until the guests have arrived at a party whose name matches.
+  async expectParty(name) {
+    await this.expectText(".introduction h2", name);
+  }
+
+  async attend(kind, number) {
+    await this.askFor(kind, number);
+    await this.expectParty(new RegExp(`^${titles[kind]} ${number}$`));
   }
 }
 

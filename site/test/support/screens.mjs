@@ -6,21 +6,17 @@ export async function* screens(tab) {
   await tab.click(hint);
   await tab.expectText(".remarks", /Give the Duke/);
   yield "a hint";
-  await tab.click("[data-mark=E]");
+  await tab.choose("E");
   await tab.expectText(".inspector h3", /The Earl/);
   yield "a guest who is pointed at";
-  await tab.click(".pocket:nth-of-type(3)");
+  await tab.pick(3);
   yield "a picked garment";
-  for (const chair of "2121212") await tab.click(`[data-mark="${chair}"]`);
+  for (const chair of "2121212") await tab.choose(chair);
   await tab.expectText(".verdict", /You have been noticed/);
   yield "a loss";
 
   await tab.click(".choices button:nth-child(2)");
-  for (const pocket of "123") {
-    await tab.click(`.pocket:nth-of-type(${pocket})`);
-    await tab.click("[data-mark=D]");
-  }
-  await tab.click("[data-mark='2']");
+  await tab.dressTheDuke();
   await tab.expectText(".verdict", /Unaided/);
   yield "a win";
 
@@ -29,15 +25,14 @@ export async function* screens(tab) {
   yield "the help";
   await tab.click("dialog .primary");
 
-  await tab.click("header button");
+  await tab.listRooms();
   yield "the rooms";
   await tab.click("[role=tab]:last-child");
   yield "the parties";
-  await tab.click("dialog header button");
+  await tab.closeList();
 
-  await tab.askFor("ball", "5");
-  await tab.expectText(".introduction h2", /Ball 5/);
-  await tab.click("[data-mark='2']");
+  await tab.attend("ball", "5");
+  await tab.choose("2");
   await tab.click(restart);
   yield "a Ball";
   await tab.askFor("ball", "0");
