@@ -1,7 +1,8 @@
+// Undo and Restart. What they do to the count of hints is in hints.tests.
 import test_tabs { BrowserTab, css, open_tab }
 import ./palace { rooms }
 import ./playing {
-  Silence, ask, bag, countdown, dress_the_duke, enter, fidget, give, marks, scores,
+  Silence, ask, bag, converts, countdown, dress_the_duke, enter, fidget, give, marks, scores,
 }
 import ./solver { legal_moves }
 import ./speaker { Speaker }
@@ -10,6 +11,42 @@ with test_tabs, Speaker = Silence {}
 
 fn undo_times(tab: BrowserTab, times: Int) {
   for _ in 0..times { tab.click("Undo") }
+}
+
+test "undo takes back a move, with its round of imitation" {
+  tab = open_tab("/")
+  give(tab, "Nightcap", "D")
+  give(tab, "Slippers", "D")
+  tab.click("Pajamas")
+  tab.click("Undo")
+  expect converts(tab, :hat) == "ACD" and converts(tab, :shoes) == ""
+  expect bag(tab) == ["Top hat", "Pajamas", "Slippers"] and marks(tab, ".guest.open") == ""
+  tab.click("Undo")
+  expect countdown(tab)[1] == "0 made, par 4" and tab.is_disabled("Undo")
+}
+
+test "undo sends the monarch back out" {
+  tab = open_tab("/")
+  fidget(tab, 7)
+  tab.click("Undo")
+  expect countdown(tab)[0] == "The monarch arrives in 1 move"
+}
+
+test "undo never goes back into another room" {
+  tab = open_tab("/")
+  dress_the_duke(tab)
+  enter(tab, 2)
+  tab.press("u")
+  expect bag(tab) == ["Pajamas"] and countdown(tab)[1] == "0 made, par 3"
+}
+
+test "restarting puts everything back" {
+  tab = open_tab("/")
+  give(tab, "Nightcap", "D")
+  tab.click("Slippers")
+  tab.click("Restart")
+  expect converts(tab, :hat) == "" and marks(tab, ".guest.open") == ""
+  expect bag(tab) == ["Nightcap", "Pajamas", "Slippers"]
 }
 
 test "two restarts are one step, and Undo goes on into the game that it brings back" {
@@ -64,14 +101,6 @@ test "with no move made, a restart keeps the hint and what you're holding" {
   before = tab.screen()
   tab.press("r")
   expect tab.screen() == before and tab.is_disabled("Undo")
-}
-
-test "a hint's undos count only the game in play" {
-  tab = open_tab("/")
-  fidget(tab, 3)
-  tab.click("Restart")
-  fidget(tab, 4)
-  expect ask(tab) == "A footman whispers: “It can't be done from here. Undo 2 moves.”"
 }
 
 test "every step can be undone, however many restarts there have been" {

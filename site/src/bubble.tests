@@ -1,8 +1,11 @@
 import random
-import test_tabs { BrowserTab, open_tab }
+import test_tabs { BrowserTab, css, open_tab }
 import ./garments { Slot }
 import ./palace { rooms }
-import ./playing { Silence, Worn, aim, bubbles, drawn, enter, give, let_land, seat_at, status }
+import ./playing {
+  Silence, Worn, aim, bag, bubbles, choose, converts, countdown, drawn, enter, give, let_land,
+  seat_at, status, thinking_of,
+}
 import ./solver { legal_moves }
 import ./speaker { Speaker }
 import ./wording { garment_name }
@@ -11,6 +14,26 @@ with test_tabs, Speaker = Silence {}
 
 fn described(thoughts: [Worn]) -> List<Text> {
   thoughts.map(it => "{it.mark} {garment_name(it.garment)}")
+}
+
+test "the bubbles foretell a trade, which isn't made until you click" {
+  tab = open_tab("/")
+  tab.click("Nightcap")
+  tab.hover(seat_at("D"))
+  expect thinking_of(tab, "bedtime") == "AC" and converts(tab, :hat) == "D"
+  tab.hover(css("h1"))
+  expect thinking_of(tab, "bedtime") == "" and converts(tab, :hat) == ""
+  expect bag(tab)[0] == "Nightcap" and countdown(tab)[1] == "0 made, par 4"
+
+  choose(tab, "D")
+  expect converts(tab, :hat) == "ACD" and thinking_of(tab, "bedtime") == "BE"
+}
+
+test "picking by key keeps the preview of the guest under the pointer" {
+  tab = open_tab("/")
+  tab.hover(seat_at("D"))
+  tab.press("1")
+  expect thinking_of(tab, "bedtime") == "AC"
 }
 
 test "the bubbles show outfits and shoes too" {

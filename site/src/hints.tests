@@ -1,6 +1,8 @@
 import test_tabs { css, open_tab }
 import ./palace { rooms }
-import ./playing { Silence, ask, choose, countdown, enter, fidget, follow_hints, give, let_answer, marks, status }
+import ./playing {
+  Silence, ask, choose, countdown, enter, fidget, follow_hints, give, let_answer, marks, status,
+}
 import ./speaker { Speaker }
 
 with test_tabs, Speaker = Silence {}
@@ -19,6 +21,14 @@ test "a hint says how much to undo when it's too late" {
   expect ask(tab) == "A footman whispers: “It can't be done from here. Undo 3 moves.”"
   for _ in 0..3 { tab.click("Undo") }
   expect ask(tab).ends_with("You can win in 4 moves.”")
+}
+
+test "a hint's undos count only the game in play" {
+  tab = open_tab("/")
+  fidget(tab, 3)
+  tab.click("Restart")
+  fidget(tab, 4)
+  expect ask(tab) == "A footman whispers: “It can't be done from here. Undo 2 moves.”"
 }
 
 test "a hint that's still on its way when you move is dropped" {

@@ -1,22 +1,14 @@
 import random
-import test_tabs { BrowserTab, css, open_blank_tab, open_tab, wait }
+import test_tabs { BrowserTab, css, open_tab }
 import ./garments { Slot }
 import ./hall { Hall }
 import ./palace { rooms }
-import ./playing { Silence, aim, bag, choose, converts, countdown, enter, fidget, give, in_seat, let_land, open_phone, seat_at }
+import ./playing { Silence, aim, choose, enter, fidget, give, let_land, seat_at, thinking_of }
 import ./solver { legal_moves }
 import ./speaker { Speaker }
 import ./wording { garment_name }
 
 with test_tabs, Speaker = Silence {}
-
-// The guests whose bubbles hold a hat of this style.
-fn thinking_of(tab: BrowserTab, style: Str) -> Text {
-  thought = "[data-slot=hat][data-style={style}]"
-  "ABCDE".bytes
-    .filter(mark => tab.count(css("[data-thinker={Char(mark)}] {thought}")) > 0)
-    .utf8_lossy()
-}
 
 test "pointing at a guest tells whom they watch, who watches them, and what they'll do" {
   tab = open_tab("/")
@@ -122,19 +114,6 @@ test "a guest is said to copy something only while a round is under way or still
   expect rooms_with_regrets >= 3
 }
 
-test "the bubbles foretell a trade, which isn't made until you click" {
-  tab = open_tab("/")
-  tab.click("Nightcap")
-  tab.hover(seat_at("D"))
-  expect thinking_of(tab, "bedtime") == "AC" and converts(tab, :hat) == "D"
-  tab.hover(css("h1"))
-  expect thinking_of(tab, "bedtime") == "" and converts(tab, :hat) == ""
-  expect bag(tab)[0] == "Nightcap" and countdown(tab)[1] == "0 made, par 4"
-
-  choose(tab, "D")
-  expect converts(tab, :hat) == "ACD" and thinking_of(tab, "bedtime") == "BE"
-}
-
 test "pointing at an empty chair tells who would see you there" {
   tab = open_tab("/")
   tab.hover(seat_at("2"))
@@ -145,75 +124,4 @@ test "pointing at an empty chair tells who would see you there" {
   tab.hover(seat_at("1"))
   expect tab.texts(css(".inspector p")) == ["Watched by the Archbishop and the Countess."]
   expect tab.count(css(".sightline.idle")) == 0
-}
-
-test "a tap inspects a guest, and picking a garment afterward doesn't dress them" {
-  tab = open_blank_tab()
-  tab.add_touch_screen()
-  tab.visit("/")
-  tab.tap(seat_at("D"))
-  expect tab.texts(css(".inspector h3")) == ["The Duke"]
-  tab.tap("Nightcap")
-  expect converts(tab, :hat) == ""
-}
-
-// Scrolls down by a finger that starts on this part of the page.
-fn swipe_up(tab: BrowserTab, part: Str) {
-  tab.finger_down(part, 20.0, 20.0)
-  tab.finger_move(part, 20.0, -200.0)
-  tab.finger_up()
-}
-
-test "on a phone, you can tap a guest and scroll down from the bag to read about them" {
-  tab = open_phone()
-  tab.tap(seat_at("D"))
-  swipe_up(tab, css(".tray"))
-  expect tab.texts(css(".inspector h3")) == ["The Duke"]
-}
-
-test "scrolling by finger changes nothing on the page, wherever it starts" {
-  set_time_limit(120s)
-  part = each(css(".wall"), seat_at("D"), seat_at("2"), css(".pocket:nth-of-type(2)"), css(".tray"))
-  tab = open_phone()
-  tab.tap("Nightcap")
-  tab.tap(seat_at("B"))
-  (before, top) = (tab.screen(), tab.bounding_box(css("h1")).y)
-  swipe_up(tab, part)
-  expect tab.bounding_box(css("h1")).y < top - 100.0
-  expect tab.screen() == before
-}
-
-test "a preview outlasts a scroll, wherever it starts, and the next tap makes its move" {
-  set_time_limit(120s)
-  part = each(css(".wall"), seat_at("D"), seat_at("2"), css(".tray"))
-  tab = open_phone()
-
-  // A mouse has been left where the hall will pass under it.
-  tab.hover(css(".countdown"))
-  tab.tap("Nightcap")
-  tab.tap(seat_at("D"))
-  swipe_up(tab, part)
-  wait(1s)
-  expect tab.is_visible("Tap again") and countdown(tab)[1] == "0 made, par 4"
-  tab.tap(seat_at("D"))
-  expect countdown(tab)[1] == "1 made, par 4"
-}
-
-test "a first tap doesn't move its seat from under the finger, even at the foot of the page" {
-  set_time_limit(120s)
-  tab = open_phone()
-  tab.resize(each(320, 375, 720), 900)
-  for _ in 0..2 { swipe_up(tab, css(".tray")) }
-  chair = in_seat("2", ".target")
-  before = tab.bounding_box(chair)
-  expect before.y > 0.0 and tab.bounding_box(css("header")).y < 0.0
-  tab.tap(chair)
-  expect tab.is_visible("Tap again") and tab.bounding_box(chair) == before
-}
-
-test "picking by key keeps the preview of the guest under the pointer" {
-  tab = open_tab("/")
-  tab.hover(seat_at("D"))
-  tab.press("1")
-  expect thinking_of(tab, "bedtime") == "AC"
 }

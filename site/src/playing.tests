@@ -82,6 +82,14 @@ pub fn bubbles(tab: BrowserTab) -> List<Worn> {
   "ABCDEFGHIJKL".bytes.flat_map(mark => garments_in(tab, "[data-thinker={Char(mark)}]", Char(mark)))
 }
 
+// The guests whose bubbles hold a hat of this style.
+pub fn thinking_of(tab: BrowserTab, style: Str) -> Text {
+  thought = "[data-slot=hat][data-style={style}]"
+  "ABCDE".bytes
+    .filter(mark => tab.count(css("[data-thinker={Char(mark)}] {thought}")) > 0)
+    .utf8_lossy()
+}
+
 // Whether the elements that match `kind` are just these. Two questions are quicker than dozens.
 pub fn has_exactly(tab: BrowserTab, kind: Str, selectors: [Text]) -> Bool {
   tab.count(css(kind)) == selectors.size

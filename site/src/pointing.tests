@@ -1,9 +1,13 @@
+// Playing by finger: previews, second taps and scrolling.
 import random
-import test_tabs { BrowserTab, css, open_tab }
+import test_tabs { BrowserTab, css, open_blank_tab, open_tab, wait }
 import ./game { Game }
 import ./hall { Move }
 import ./palace { rooms }
-import ./playing { Silence, bag, bubbles, clothes_in, countdown, drawn, has_exactly, in_seat, let_land, mark_at, marks, open_phone, seat_at, shows_your_seat, status }
+import ./playing {
+  Silence, bag, bubbles, clothes_in, converts, countdown, drawn, has_exactly, in_seat, let_land,
+  mark_at, marks, open_phone, seat_at, shows_your_seat, status,
+}
 import ./speaker { Speaker }
 import ./wording { garment_name }
 
@@ -150,6 +154,70 @@ test "a tap away from the seats ends a preview" {
   tap_seats(tab, "2")
   tab.tap(css(each(".story", ".wall", ".remarks")))
   expect marked(tab) == "" and tab.is_visible("Reading the room")
+}
+
+test "a tap inspects a guest, and picking a garment afterward doesn't dress them" {
+  tab = open_blank_tab()
+  tab.add_touch_screen()
+  tab.visit("/")
+  tab.tap(seat_at("D"))
+  expect tab.texts(css(".inspector h3")) == ["The Duke"]
+  tab.tap("Nightcap")
+  expect converts(tab, :hat) == ""
+}
+
+// Scrolls down by a finger that starts on this part of the page.
+fn swipe_up(tab: BrowserTab, part: Str) {
+  tab.finger_down(part, 20.0, 20.0)
+  tab.finger_move(part, 20.0, -200.0)
+  tab.finger_up()
+}
+
+test "on a phone, you can tap a guest and scroll down from the bag to read about them" {
+  tab = open_phone()
+  tab.tap(seat_at("D"))
+  swipe_up(tab, css(".tray"))
+  expect tab.texts(css(".inspector h3")) == ["The Duke"]
+}
+
+test "scrolling by finger changes nothing on the page, wherever it starts" {
+  set_time_limit(120s)
+  part = each(css(".wall"), seat_at("D"), seat_at("2"), css(".pocket:nth-of-type(2)"), css(".tray"))
+  tab = open_phone()
+  tab.tap("Nightcap")
+  tab.tap(seat_at("B"))
+  (before, top) = (tab.screen(), tab.bounding_box(css("h1")).y)
+  swipe_up(tab, part)
+  expect tab.bounding_box(css("h1")).y < top - 100.0
+  expect tab.screen() == before
+}
+
+test "a preview outlasts a scroll, wherever it starts, and the next tap makes its move" {
+  set_time_limit(120s)
+  part = each(css(".wall"), seat_at("D"), seat_at("2"), css(".tray"))
+  tab = open_phone()
+
+  // A mouse has been left where the hall will pass under it.
+  tab.hover(css(".countdown"))
+  tab.tap("Nightcap")
+  tab.tap(seat_at("D"))
+  swipe_up(tab, part)
+  wait(1s)
+  expect tab.is_visible("Tap again") and countdown(tab)[1] == "0 made, par 4"
+  tab.tap(seat_at("D"))
+  expect countdown(tab)[1] == "1 made, par 4"
+}
+
+test "a first tap doesn't move its seat from under the finger, even at the foot of the page" {
+  set_time_limit(120s)
+  tab = open_phone()
+  tab.resize(each(320, 375, 720), 900)
+  for _ in 0..2 { swipe_up(tab, css(".tray")) }
+  chair = in_seat("2", ".target")
+  before = tab.bounding_box(chair)
+  expect before.y > 0.0 and tab.bounding_box(css("header")).y < 0.0
+  tab.tap(chair)
+  expect tab.is_visible("Tap again") and tab.bounding_box(chair) == before
 }
 
 // What a finger should have done so far, in the first room.

@@ -1,5 +1,7 @@
 import test_tabs { css, open_tab }
-import ./playing { Silence, bag, choose, converts, countdown, give, let_land, marks, seat_at, status }
+import ./playing {
+  Silence, bag, choose, converts, countdown, give, let_land, marks, seat_at, status,
+}
 import ./speaker { Speaker }
 
 with test_tabs, Speaker = Silence {}
@@ -69,13 +71,4 @@ test "the keyboard can make a move" {
   tab.press_in(seat_at("D"), "space")
   let_land()
   expect converts(tab, :hat) == "ACD"
-}
-
-test "restarting puts everything back" {
-  tab = open_tab("/")
-  give(tab, "Nightcap", "D")
-  tab.click("Slippers")
-  tab.click("Restart")
-  expect converts(tab, :hat) == "" and marks(tab, ".guest.open") == ""
-  expect bag(tab) == ["Nightcap", "Pajamas", "Slippers"]
 }
