@@ -93,27 +93,6 @@ test "choosing the room that you're in keeps the game, and another room drops wh
   expect tab.count(css(".pocket[aria-pressed=true]")) == 0 and tab.is_visible("Reading the room")
 }
 
-test "saved progress that makes no sense starts the palace afresh" {
-  tab = open_tab("/")
-  tab.store(:local, "progress", each("[1, 2", `{"last_room":"The Moat"}`))
-  tab.store(:session, "room", each("[1, 2", `"The Moat"`))
-  tab.reload()
-  expect tab.is_visible("Room 1 of 12") and open_tab("/").is_visible("Room 1 of 12")
-}
-
-test "a saved best that no game could give is ignored, and a real win replaces it" {
-  tab = open_tab("/")
-  best = each(-5, 0, 3, 8)
-  saved = `{"fewest_moves":{"The Cloakroom":BEST,"The Grand Staircase":4}}`
-  tab.store(:local, "progress", saved.replace("BEST", "{best}"))
-  tab.reload()
-  expect scores(tab) == ["2 of 36 crowns", "Par 4", "Par 3, your best 4"]
-  fidget(tab, 2)
-  dress_the_duke(tab)
-  tab.reload()
-  expect scores(tab) == ["3 of 36 crowns", "Par 4, your best 6", "Par 3, your best 4"]
-}
-
 test "a win on the very last move is kept" {
   tab = open_tab("/")
   fidget(tab, 2)

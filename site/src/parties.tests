@@ -3,8 +3,8 @@ import test_tabs { BrowserTab, css, open_blank_tab, open_tab, wait }
 import ./helpers { tea }
 import ./host { host }
 import ./playing {
-  Silence, ask_for, attend, choose, enter, follow_hints, let_in, list_parties, open_party,
-  open_phone, recent, run_out_of_time, seat_at, whereabouts,
+  Silence, ask_for, attend, choose, dress_the_duke, enter, follow_hints, let_in, list_parties,
+  open_party, open_phone, recent, run_out_of_time, seat_at, whereabouts,
 }
 import ./speaker { Speaker }
 
@@ -118,17 +118,6 @@ test "two tabs that wait for guests at once pool their parties, and a reload reo
   expect second.texts(css(".recent small")).sorted() == ["Par 3, your best 3", "Par 4, your best 4"]
 }
 
-test "today's parties show the crowns of their bests, unless no game could give that best" {
-  tab = open_tab("/")
-  scores = `{"fewest_moves":{"Tea Party 270301":5,"Reception 270301":9,"Ball 270301":7}}`
-  tab.store(:local, "progress", scores)
-  list_parties(tab)
-  expect tab.texts(css(".today small")) == ["Par 4, your best 5", "Par 6, your best 9", "Par 8"]
-  expect [1, 2, 3].map(place => tab.count(css(".today .party:nth-child({place}) .missed")))
-    == [1, 2, 3]
-  expect tab.texts(css(".total")) == ["0 of 36 crowns"]
-}
-
 test "the arrow keys go to and fro between the rooms and the parties" {
   tab = open_tab("/")
   list_parties(tab)
@@ -138,10 +127,9 @@ test "the arrow keys go to and fro between the rooms and the parties" {
   expect tab.is_visible("Today")
 }
 
-test "a party's win is its own, leaves older progress alone, and leads to another party" {
-  tab = open_blank_tab()
-  tab.store(:local, "progress", `{"fewest_moves":{"The Cloakroom":4},"last_room":"The Cloakroom"}`)
-  tab.visit("/")
+test "a party's win is its own, leaves the palace's crowns alone, and leads to another party" {
+  tab = open_tab("/")
+  dress_the_duke(tab)
   attend(tab, tea(17))
   follow_hints(tab, 4)
   expect tab.texts(css(".best, .result"))

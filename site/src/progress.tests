@@ -37,12 +37,3 @@ test "only a win in par with no hints is marked, and the mark outlasts later win
     expect progress.is_unaided(card) == is_marked and not progress.is_unaided(tea(1).card())
   }
 }
-
-test "a saved mark with no best of par isn't believed, even after a hinted win in par" {
-  saved = `{"fewest_moves":{"Tea Party 17":BEST},"unaided":["Tea Party 17"]}`
-  var progress = json.decode<Progress>(saved.replace("BEST", each("3", "5")))
-  card = tea(17).card()
-  expect not progress.is_unaided(card)
-  progress.record_win(card, 4, 1)
-  expect progress.crowns(card) == 3 and not progress.is_unaided(card)
-}

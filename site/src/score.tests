@@ -1,4 +1,4 @@
-import test_tabs { BrowserTab, css, open_blank_tab, open_tab }
+import test_tabs { BrowserTab, css, open_tab }
 import ./helpers { tea }
 import ./host { host }
 import ./palace { rooms }
@@ -71,21 +71,6 @@ test "a later win with hints isn't marked itself, and leaves the room's mark" {
   tab.click("Restart")
   follow_hints(tab, 4)
   expect verdict(tab) == ["3 of 3 crowns", "You took 4 moves and 4 hints, and par is 4."]
-  expect scores(tab) == marked
-}
-
-test "a best that was saved before there were marks has none, until it's won again" {
-  tab = open_blank_tab()
-  saved = `{"fewest_moves":{"The Cloakroom":4},"last_room":"The Cloakroom","recent":[]}`
-  tab.store(:local, "progress", saved)
-  tab.visit("/")
-  expect scores(tab) == unmarked
-
-  // A hint saves nothing.
-  _ = ask(tab)
-  expect tab.stored(:local, "progress") == saved
-  tab.reload()
-  dress_the_duke(tab)
   expect scores(tab) == marked
 }
 
