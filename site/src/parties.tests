@@ -4,7 +4,7 @@ import ./helpers { tea }
 import ./host { host }
 import ./playing {
   Silence, ask_for, attend, choose, dress_the_duke, enter, follow_hints, let_in, list_parties,
-  open_party, open_phone, recent, run_out_of_time, seat_at, whereabouts,
+  open_party, open_phone, recent, run_out_of_time, whereabouts,
 }
 import ./speaker { Speaker }
 
@@ -51,41 +51,6 @@ test "a number that's no party's is refused and the game stays, but spaces and z
   expect tab.address() == "/?party=tea-17"
 }
 
-test "a later choice wins over guests who are still arriving, and five recent parties are kept" {
-  tab = open_tab("/")
-  ask_for(tab, :ball, "999999")
-  expect tab.is_visible("The guests are arriving…")
-  enter(tab, 6)
-  wait(10s)
-  expect whereabouts(tab) == "The Library: 0 made, par 4" and recent(tab).is_empty()
-
-  ask_for(tab, :ball, "999999")
-  for number in [1, 2, 3, 4, 5, 6, 3] { attend(tab, tea(number)) }
-  expect recent(tab) == [3, 6, 5, 4, 2].map(number => "Tea Party {number}")
-  other = open_tab("/")
-  let_in()
-  expect whereabouts(other) == "Tea Party 3: 0 made, par 4"
-}
-
-test "no key reaches the game in hand while guests arrive, and it's there if you turn back" {
-  tab = open_tab("/")
-  choose(tab, "2")
-  ask_for(tab, :ball, "1")
-  tab.press("u")
-  enter(tab, 1)
-  wait(10s)
-  expect whereabouts(tab) == "The Cloakroom: 1 made, par 4" and tab.address() == "/"
-}
-
-test "a round or a hint that's in the air doesn't follow you to a party" {
-  tab = open_tab("/")
-  tab.click(seat_at("2"))
-  tab.press("h")
-  attend(tab, tea(2))
-  expect whereabouts(tab) == "Tea Party 2: 0 made, par 3"
-    and tab.count(css(".hinted, .flight")) == 0
-}
-
 test "a surprise is a new party of the chosen kind each time" {
   tab = open_tab("/")
   for i in 0..3 {
@@ -96,35 +61,6 @@ test "a surprise is a new party of the chosen kind each time" {
   }
 
   expect recent(tab).map(name => name.starts_with("Reception ")) == [true, true, true]
-}
-
-test "two tabs that wait for guests at once pool their parties, and a reload reorders nothing" {
-  (first, second) = (open_tab("/"), open_tab("/"))
-  ask_for(first, :tea, "1")
-  ask_for(second, :tea, "2")
-  let_in()
-  follow_hints(first, 3)
-  follow_hints(second, 3)
-  follow_hints(first, 1)
-  before = recent(first)
-  expect before.sorted() == ["Tea Party 1", "Tea Party 2"]
-  for tab in [first, second] {
-    tab.reload()
-    let_in()
-    expect recent(tab) == before
-  }
-
-  list_parties(second)
-  expect second.texts(css(".recent small")).sorted() == ["Par 3, your best 3", "Par 4, your best 4"]
-}
-
-test "the arrow keys go to and fro between the rooms and the parties" {
-  tab = open_tab("/")
-  list_parties(tab)
-  tab.press("left")
-  expect tab.count(css(".room")) == 12
-  tab.press("right")
-  expect tab.is_visible("Today")
 }
 
 test "a party's win is its own, leaves the palace's crowns alone, and leads to another party" {
@@ -162,16 +98,6 @@ test "the monarch arrives at a party three moves after par" {
   run_out_of_time(tab, host(tea(2)))
   expect whereabouts(tab) == "Tea Party 2: 6 made, par 3"
   expect tab.texts(css(".tip, .choices button")) == ["Copy link", "Undo", "Restart"]
-}
-
-test "the Throne Room's win has the monarch's closing words, and offers the parties" {
-  set_time_limit(120s)
-  tab = open_tab("/")
-  enter(tab, 12)
-  follow_hints(tab, 9)
-  expect tab.has_text(css(".quote"), "Long may we snooze.")
-  tab.click("Parties")
-  expect tab.count(css(".today .party")) == 3
 }
 
 // Unlike `click`, this doesn't look for a part of the control that's uncovered.

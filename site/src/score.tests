@@ -1,10 +1,11 @@
+// Bests, crowns and the mark "Unaided", as wins earn them.
 import test_tabs { BrowserTab, css, open_tab }
 import ./helpers { tea }
 import ./host { host }
 import ./palace { rooms }
 import ./playing {
-  Silence, ask, attend, countdown, dress_the_duke, enter, fidget, follow_hints, give, let_in,
-  list_parties, open_directory, scores, win_unaided,
+  Silence, ask, attend, choose, countdown, dress_the_duke, enter, fidget, follow_hints, give,
+  let_in, list_parties, open_directory, scores, win_unaided,
 }
 import ./speaker { Speaker }
 
@@ -17,6 +18,46 @@ const marked: List<Text> = unmarked + ["1. The Cloakroom"]
 fn verdict(tab: BrowserTab) -> List<Text> {
   crowns = tab.attribute(css(".verdict .crowns"), "aria-label") else panic("crowns have a label")
   [crowns] + tab.texts(css(".verdict .unaided, .result"))
+}
+
+test "a better game replaces a score, and a worse or lost one doesn't" {
+  tab = open_tab("/")
+  fidget(tab, 7)
+  expect scores(tab)[1] == "Par 4" and not tab.is_visible("Next room")
+  for (wasted, crowns, best) in [(2, 1, 6), (0, 3, 4), (2, 3, 4)] {
+    tab.click("Restart")
+    fidget(tab, wasted)
+    dress_the_duke(tab)
+    expect scores(tab)[..2] == ["{crowns} of 36 crowns", "Par 4, your best {best}"]
+  }
+}
+
+test "a win on the very last move is kept" {
+  tab = open_tab("/")
+  fidget(tab, 2)
+  for garment in ["Nightcap", "Pajamas"] { give(tab, garment, "D") }
+  give(tab, "Top hat", "A")
+  give(tab, "Slippers", "D")
+  choose(tab, "2")
+  tab.reload()
+  expect scores(tab) == ["1 of 36 crowns", "Par 4, your best 7", "Par 3"]
+}
+
+fn win_the_staircase(tab: BrowserTab) {
+  give(tab, "Pajamas", "B")
+  choose(tab, "1")
+  choose(tab, "2")
+}
+
+test "two tabs keep their own games, and pool their crowns" {
+  (first, second) = (open_tab("/"), open_tab("/"))
+  give(first, "Nightcap", "D")
+  enter(second, 2)
+  win_the_staircase(second)
+  for garment in ["Pajamas", "Slippers"] { give(first, garment, "D") }
+  choose(first, "2")
+  expect scores(first)[..3] == ["6 of 36 crowns", "Par 4, your best 4", "Par 3, your best 3"]
+  expect scores(second) == scores(first)
 }
 
 test "a win in par with no hints marks that room alone, and a reload keeps the mark" {

@@ -1,10 +1,12 @@
-import test_tabs { css, open_tab, wait }
+// Changing room or party, links, reloads, new tabs and Back.
+import random
+import test_tabs { BrowserTab, css, open_tab, wait }
 import ./helpers { tea }
 import ./host { host }
 import ./party { Kind, Party }
 import ./playing {
-  Silence, ask, ask_for, attend, bag, clothes_in, enter, follow_hints, give, has_exactly, let_in,
-  open_party, recent, seat_at, status, whereabouts,
+  Silence, ask, ask_for, attend, bag, choose, clothes_in, countdown, enter, follow_hints, give,
+  has_exactly, let_in, list_parties, open_party, recent, seat_at, status, whereabouts,
 }
 import ./speaker { Speaker }
 import ./wording { capitalized, garment_name, seat_label }
@@ -12,6 +14,69 @@ import ./wording { capitalized, garment_name, seat_label }
 with test_tabs, Speaker = Silence {}
 
 const library = "The Library: 0 made, par 4"
+
+test "choosing the room that you're in keeps the game, and another room drops what you held" {
+  tab = open_tab("/")
+  give(tab, "Nightcap", "D")
+  enter(tab, 1)
+  expect countdown(tab)[1] == "1 made, par 4"
+  enter(tab, 12)
+  tab.click("Pajamas")
+  enter(tab, 2)
+
+  // A real pointer may have come to rest on a seat when the dialog closed.
+  tab.hover(css("h1"))
+  expect tab.count(css(".pocket[aria-pressed=true]")) == 0 and tab.is_visible("Reading the room")
+}
+
+test "a later choice wins over guests who are still arriving, and five recent parties are kept" {
+  tab = open_tab("/")
+  ask_for(tab, :ball, "999999")
+  expect tab.is_visible("The guests are arriving…")
+  enter(tab, 6)
+  wait(10s)
+  expect whereabouts(tab) == "The Library: 0 made, par 4" and recent(tab).is_empty()
+
+  ask_for(tab, :ball, "999999")
+  for number in [1, 2, 3, 4, 5, 6, 3] { attend(tab, tea(number)) }
+  expect recent(tab) == [3, 6, 5, 4, 2].map(number => "Tea Party {number}")
+  other = open_tab("/")
+  let_in()
+  expect whereabouts(other) == "Tea Party 3: 0 made, par 4"
+}
+
+test "no key reaches the game in hand while guests arrive, and it's there if you turn back" {
+  tab = open_tab("/")
+  choose(tab, "2")
+  ask_for(tab, :ball, "1")
+  tab.press("u")
+  enter(tab, 1)
+  wait(10s)
+  expect whereabouts(tab) == "The Cloakroom: 1 made, par 4" and tab.address() == "/"
+}
+
+test "if you turn back while guests arrive, the game still has its hint and what you had picked" {
+  tab = open_tab("/")
+  give(tab, "Nightcap", "D")
+  _ = ask(tab)
+  tab.click("Slippers")
+  ask_for(tab, :ball, "732245")
+  expect tab.is_visible("The guests are arriving…")
+  enter(tab, 1)
+  wait(10s)
+  expect whereabouts(tab) == "The Cloakroom: 1 made, par 4, 1 hint"
+  expect status(tab) == "A footman whispers: “Give the Duke the pajamas. You can win in 3 moves.”"
+  expect tab.texts(css(".pocket[aria-pressed=true]")) == ["Slippers"] and recent(tab).is_empty()
+}
+
+test "a round or a hint that's in the air doesn't follow you to a party" {
+  tab = open_tab("/")
+  tab.click(seat_at("2"))
+  tab.press("h")
+  attend(tab, tea(2))
+  expect whereabouts(tab) == "Tea Party 2: 0 made, par 3"
+    and tab.count(css(".hinted, .flight")) == 0
+}
 
 // The page makes its hall in JavaScript, and this test makes it in native code.
 test "a link says that the guests are arriving, and then shows the party that `host` makes" {
@@ -42,6 +107,18 @@ test "a link opens its party whatever was entered last, and a room's address nam
   expect whereabouts(tab) == library and tab.address() == "/"
 }
 
+test "a link's party isn't entered if you go back to your room before its guests have arrived" {
+  tab = open_tab("/")
+  enter(tab, 6)
+  tab.visit("/?party=ball-732245")
+  expect tab.is_visible("The guests are arriving…")
+  enter(tab, 6)
+  wait(10s)
+  expect whereabouts(tab) == library and tab.address() == "/" and recent(tab).is_empty()
+  tab.reload()
+  expect whereabouts(tab) == library
+}
+
 test "a link to no party opens the usual room, and says so" {
   enter(open_tab("/"), 6)
   tab = open_party(each("ball-0", "picnic-3", "tea", ""))
@@ -55,6 +132,56 @@ test "the usual room may itself be a party" {
   tab = open_party("picnic-3")
   expect whereabouts(tab) == "Tea Party 3: 0 made, par 4" and tab.address() == "/?party=tea-3"
   expect tab.is_visible("There is no such party.")
+}
+
+test "a reload keeps your room, though another tab has gone to another" {
+  (first, second) = (open_tab("/"), open_tab("/"))
+  enter(first, 3)
+  enter(second, 9)
+  first.reload()
+  expect first.texts(css("h2")) == ["The Antechamber"]
+}
+
+test "each tab stays in its own room, and a new one opens in the room that was entered last" {
+  set_time_limit(120s)
+  var rng = random.new(each(0..3)), tabs: List<(BrowserTab, Int)> = [(open_tab("/"), 1)]
+  var latest = 1
+  for _ in 0..25 {
+    chosen = rng.below(tabs.size)
+    (tab, room) = copy tabs[chosen]
+    match rng.below(5) {
+      0 => tabs.push((open_tab("/"), latest))
+      1 | 2 => tab.reload()
+      else => {
+        // This is any room but its own.
+        latest = (room + rng.below(11)) % 12 + 1
+        enter(tab, latest)
+        tabs[chosen] = (tab, latest)
+      }
+    }
+
+    for (other, its_room) in tabs { expect other.is_visible("Room {its_room} of 12") }
+  }
+}
+
+test "two tabs that wait for guests at once pool their parties, and a reload reorders nothing" {
+  (first, second) = (open_tab("/"), open_tab("/"))
+  ask_for(first, :tea, "1")
+  ask_for(second, :tea, "2")
+  let_in()
+  follow_hints(first, 3)
+  follow_hints(second, 3)
+  follow_hints(first, 1)
+  before = recent(first)
+  expect before.sorted() == ["Tea Party 1", "Tea Party 2"]
+  for tab in [first, second] {
+    tab.reload()
+    let_in()
+    expect recent(tab) == before
+  }
+
+  list_parties(second)
+  expect second.texts(css(".recent small")).sorted() == ["Par 3, your best 3", "Par 4, your best 4"]
 }
 
 test "a reload starts a party again, and a new tab opens wherever was entered last" {
@@ -108,30 +235,4 @@ test "if Back loads the page afresh, it opens the party that's named, or else wh
   let_in()
   expect whereabouts(tab) == "Tea Party 17: 0 made, par 4"
   expect recent(tab) == ["Tea Party 17", "Tea Party 18"]
-}
-
-test "if you turn back while guests arrive, the game still has its hint and what you had picked" {
-  tab = open_tab("/")
-  give(tab, "Nightcap", "D")
-  _ = ask(tab)
-  tab.click("Slippers")
-  ask_for(tab, :ball, "732245")
-  expect tab.is_visible("The guests are arriving…")
-  enter(tab, 1)
-  wait(10s)
-  expect whereabouts(tab) == "The Cloakroom: 1 made, par 4, 1 hint"
-  expect status(tab) == "A footman whispers: “Give the Duke the pajamas. You can win in 3 moves.”"
-  expect tab.texts(css(".pocket[aria-pressed=true]")) == ["Slippers"] and recent(tab).is_empty()
-}
-
-test "a link's party isn't entered if you go back to your room before its guests have arrived" {
-  tab = open_tab("/")
-  enter(tab, 6)
-  tab.visit("/?party=ball-732245")
-  expect tab.is_visible("The guests are arriving…")
-  enter(tab, 6)
-  wait(10s)
-  expect whereabouts(tab) == library and tab.address() == "/" and recent(tab).is_empty()
-  tab.reload()
-  expect whereabouts(tab) == library
 }

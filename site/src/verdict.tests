@@ -82,3 +82,13 @@ test "the monarch has other words for a win of two crowns, and for a win of one"
   expect tab.texts(css(".quote")) == ["“We could have sworn we saw a tailcoat. No matter.”"]
   expect scores(tab)[0] == "3 of 36 crowns"
 }
+
+test "the Throne Room's win has the monarch's closing words, and offers the parties" {
+  set_time_limit(120s)
+  tab = open_tab("/")
+  enter(tab, 12)
+  follow_hints(tab, 9)
+  expect tab.has_text(css(".quote"), "Long may we snooze.")
+  tab.click("Parties")
+  expect tab.count(css(".today .party")) == 3
+}
