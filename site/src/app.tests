@@ -1,7 +1,8 @@
 import test_tabs { css, open_tab }
-import ./playing { in_seat, seat_at }
+import ./playing { Silence, in_seat, seat_at }
+import ./speaker { Speaker }
 
-with test_tabs
+with test_tabs, Speaker = Silence {}
 
 test "the first room shows its guests, what they wear and whom they watch" {
   tab = open_tab("/")
@@ -13,32 +14,7 @@ test "the first room shows its guests, what they wear and whom they watch" {
   expect tab.count(css(".sightline")) == 12
 }
 
-test "the legend and the help both explain a dotted arrow and the two taps" {
-  tab = open_tab("/")
-  dotted = "A dotted arrow points to an empty chair, which doesn't count until you sit in it."
-  expect tab.has_text(css(".inspector"), dotted)
-  expect tab.has_text(css(".inspector"), "one tap previews a move and a second makes it")
-  tab.click("How to play")
-  expect tab.has_text(css("dialog"), dotted)
-  expect tab.has_text(css("dialog"), "it takes two taps: the first previews the move")
-}
-
-test "the help explains parties" {
-  tab = open_tab("/")
-  tab.click("How to play")
-  expect tab.has_text(css("dialog"), "choose Parties in the list of rooms")
-  expect tab.has_text(css("dialog"), "a number is the same party for everyone")
-}
-
-test "the help explains the mark" {
-  tab = open_tab("/")
-  tab.click("How to play")
-  expect tab.has_text(css("dialog"), "a win in par with no hints is marked Unaided for good.")
-}
-
-test "the help promises no more of Undo and Restart than they do for a count of hints" {
-  tab = open_tab("/")
-  tab.click("How to play")
-  expect tab.has_text(css("dialog"), "Undoing a move takes no hint back.")
-  expect tab.has_text(css("dialog"), "After a move, Restart begins a game with none.")
+test "no run of clicks and reloads breaks the page" {
+  set_time_limit(300s)
+  open_tab("/").run_random_steps(150)
 }

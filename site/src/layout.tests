@@ -366,8 +366,3 @@ test "the lists fit as well with every mark as with none" {
   expect_in_view(tab, shown, size, frames: "dialog, .wing")
   expect not tab.overflows_horizontally(css(".wing, {shown}"))
 }
-
-test "no run of clicks and reloads breaks the page" {
-  set_time_limit(300s)
-  open_tab("/").run_random_steps(150)
-}

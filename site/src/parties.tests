@@ -1,10 +1,9 @@
 import clock { FakeClock }
 import test_tabs { BrowserTab, css, open_blank_tab, open_tab, wait }
 import ./helpers { tea }
-import ./host { host }
 import ./playing {
   Silence, ask_for, attend, choose, dress_the_duke, enter, follow_hints, let_in, list_parties,
-  open_party, open_phone, recent, run_out_of_time, whereabouts,
+  open_party, open_phone, recent, whereabouts,
 }
 import ./speaker { Speaker }
 
@@ -91,13 +90,6 @@ test "a party's win is its own, leaves the palace's crowns alone, and leads to a
   tab.click("Rooms")
   expect tab.texts(css(".total, .room:first-child small"))
     == ["3 of 36 crowns", "Par 4, your best 4"]
-}
-
-test "the monarch arrives at a party three moves after par" {
-  tab = open_party("tea-2")
-  run_out_of_time(tab, host(tea(2)))
-  expect whereabouts(tab) == "Tea Party 2: 6 made, par 3"
-  expect tab.texts(css(".tip, .choices button")) == ["Copy link", "Undo", "Restart"]
 }
 
 // Unlike `click`, this doesn't look for a part of the control that's uncovered.

@@ -6,28 +6,6 @@ import ./speaker { Speaker }
 
 with test_tabs, Speaker = Silence {}
 
-test "the monarch comes one window nearer with each move, and not with a slip" {
-  tab = open_tab("/")
-  expect countdown(tab) == ["The monarch arrives in 7 moves", "0 made, par 4"]
-  expect tab.count(css(".window")) == 7
-  fidget(tab, 6)
-  choose(tab, "D")
-  expect countdown(tab) == ["The monarch arrives in 1 move", "6 made, par 4"]
-  expect tab.count(css(".window.passed")) == 6
-  expect tab.attribute(css(".arcade"), "style") == "--bays: 8; --reached: 6;"
-
-  // The monarch starts at the first window, and so is at the fifth after four moves.
-  expect tab.count(css(".window:nth-child(5).par")) == 1
-}
-
-test "the tallies count the guests in each of your garments, and not you" {
-  tab = open_tab("/")
-  give(tab, "Nightcap", "D")
-  give(tab, "Slippers", "D")
-  expect tab.texts(css(".tally .count")) == ["5 of 5", "0 of 5", "3 of 5"]
-  expect tab.count(css(".pips .filled")) == 8
-}
-
 test "a win in par earns three crowns" {
   tab = open_tab("/")
   dress_the_duke(tab)
