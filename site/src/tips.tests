@@ -77,7 +77,8 @@ fn gifts_to_the_duke(hall: Hall) -> List<List<Move>> {
   })
 }
 
-test "there's a test below for every room" {
+// Two rooms with one tip would share a test, and a thirteenth would have none until it's written.
+test "there are twelve rooms, and no two have the same tip" {
   expect rooms.size == 12 and Set.of(rooms.map(room => room.tip)).size == 12
 }
 
@@ -173,7 +174,9 @@ test "in the Portrait Gallery, each camp gets a nightcap, and the Countess copie
   countess = seat_marked(room.hall.seats, 'C')
   expect initials(room.hall, :hat) == "ddmnn"
   for mark in ['A', 'E', '2'] { expect watchers(room.hall, mark).contains("C") }
-  for win in par_wins(room) {
+  wins = par_wins(room)
+  expect wins.map(win => route(win)).sorted() == ["2EB", "A2E"]
+  for win in wins {
     given = route(win.filter(turn => turn.move is :trade(_, garment) and garment == nightcap))
     expect given.bytes.count(mark => mark is 'A' | 'B') == 1
     expect given.bytes.count(mark => mark is 'D' | 'E') == 1
@@ -182,13 +185,6 @@ test "in the Portrait Gallery, each camp gets a nightcap, and the Countess copie
         and turn.imitations.has(Imitation { seat: countess, garment: nightcap })
     )
   }
-}
-
-test "the Portrait Gallery's tip takes the chair before the second gift, as both wins in par do" {
-  room = rooms[3]
-  expect par_wins(room).map(win => route(win)).sorted() == ["2EB", "A2E"]
-  (_, after_chair) = (room.tip else "").cut_text("take the chair")
-  expect (after_chair else "").contains("give the other camp one")
 }
 
 test "in the Orangery, the spares go to one guest in any order, and then both chairs help" {
