@@ -196,7 +196,7 @@ A win that's about to be recorded is checked to be from par to the deadline. Tha
 - **Controls.** site/test/controls.mjs visits twelve screens at seven sizes, and finds nothing over any enabled control but a toast, and nothing that scrolls sideways. At 1280 by 800 it also presses each control at its four edges with a mouse.
 - **High contrast.** With Chromium's dark and light forced colors, site/test/contrast.mjs finds a contrast of 4.5 to 1 or more for the words and icons in view on those screens, except on disabled buttons. It also checks that a hint, and then a pick, plainly change just that garment.
 - **Playing offline.** site/test/offline.mjs loads the built site, stops its server and uses each control. It also wins a party, and has the browser refuse to copy its link.
-- **A bad connection.** stalled.mjs plays the owner's cases. connection.mjs times hints and parties against the same ones offline, while the server is silent, stops halfway, trickles or refuses late. The compiler checks that nothing waits for a worker except through `background.compute`, which has the time limit.
+- **A bad connection.** late_answer.mjs plays the owner's cases. bad_connection_timing.mjs times hints and parties against the same ones offline, while the server is silent, stops halfway, trickles or refuses late. The compiler checks that nothing waits for a worker except through `background.compute`, which has the time limit.
 - **Acting in midair.** Moves, undos, restarts, hints, reloads and changes of room are tried during an ordinary, a winning and a losing round, and in long random runs. The page is compared with a plain stack of games and their counts of hints after each step, and its bests and marks at the end.
 - **Nothing goes stale.** Seven `tested claim`s in session.stet and travel.stet are checked after every event of a page test: the round on show, the hint, the seat that's pointed at and the move that a finger has chosen all belong to the game in play, which can be undone if it has a move and has the room's own hall and deadline if it hasn't. The room in hand is the one that the page takes you to be in.
 

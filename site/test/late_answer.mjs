@@ -1,6 +1,6 @@
 #!/usr/bin/env node
-// Hints and parties come whatever the connection does. A page test can't show this, since its
-// workers never have to be fetched.
+// Hints and parties come while the server is stalled, and if it answers afterward, that changes
+// nothing. A page test can't show this, since its workers never have to be fetched.
 import assert from "node:assert/strict";
 import { setTimeout as sleep } from "node:timers/promises";
 import { hint, withSite } from "./support/chromium.mjs";
