@@ -8,8 +8,8 @@ import ./room { Room }
 // count of hints isn't its to restore. A restart sets a whole game aside, along with its count.
 type Step = move(before: Game) | restart(before: Game, hint_count: Int)
 
-// `hint_count` is for the game in play, and `hint` is what the footman has said since
-// the last move, Undo or Restart.
+// `hint_count` is for the game in play, and `hint` is what the footman has said since the last
+// move, Undo or Restart.
 pub type Attempts {
   pub readonly game: Game,
   pub readonly hint_count: Int = 0,

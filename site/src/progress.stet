@@ -78,6 +78,10 @@ pub fn Progress.crowns(self, card: Scorecard) -> Int {
 pub fn Progress.total_crowns(self) -> Int { rooms.sum(room => @crowns(room.card())) }
 
 pub fn Progress.enter(edit self, venue: Venue) {
+  // Going somewhere never changes a score or a mark, and only a party changes "Recent".
+  claim identical(@fewest_moves, old @fewest_moves) and identical(@unaided, old @unaided)
+  claim if venue is :party(party) { @recent.first() == some(party) } else { @recent == old @recent }
+
   match venue {
     :room(_) => @last_entered = venue.name()
     :party(party) => @attend(party)
