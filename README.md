@@ -152,7 +152,7 @@ The proofs hold for any seating plan. They cover the game's rules, and not the p
 - **Taps.** A tap makes a move exactly when the finger has already chosen that move on that seat. Telling a finger from a mouse, and ending a preview at the right times, are only tested.
 - **Advice.** A hinted move is allowed, and begins a win that takes as many moves as the hint says and ends in time. A hint to undo leads back to the start, or to where there's time to win. That the win is the shortest, that it was really too late, and that undoing less wouldn't do are only tested.
 - **Counting hints.** Hearing a hint leaves the game and the steps to undo alone. It adds one to the count, unless one has been heard since the last move, Undo or Restart. Making or undoing a move keeps the count, and a new or restarted game has none. That a hint that's cut short doesn't count is only tested.
-- **Scores.** Crowns, bests and marks follow the rules above, whatever was saved. Recording a win keeps the better score, adds the mark just for par with no hints, and changes no score or mark under another name. No party has another's name or a room's. That the rooms' names differ, and that the page records only wins, with their own counts, is only tested.
+- **Scores.** A win earns the crowns that the rules give it. A saved score counts just if it's from par to the deadline, and a saved mark just beside a best of par. Recording a win keeps the better score, adds the mark just for par with no hints, and changes no score or mark under another name. No party has another's name or a room's. That the rooms' names differ, and that the page records only wins, with their own counts, is only tested.
 - **Parties.** Every party that's made can be won in its par, and nobody in it would change clothes until you interfere. The search for its hall always ends, after 5,000 tries by taking a standby. It can fail only if that standby can't be made, or by running out of stack.
 - **Entering.** Entering a room or a party changes no score or mark, and a party goes first in "Recent", ahead of the four latest others. "Surprise me" chooses a party of the right kind that you haven't won, if there is one. Which visits count as entering, and that a surprise is random, are only tested.
 
